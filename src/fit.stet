@@ -1,0 +1,122 @@
+// Which stitch counts fit a size.
+//
+// A count divided by a gauge is seldom an exact decimal, so nothing here divides by the gauge. A
+// Length is measured in millionths of a stitch instead, in which both counts and inches are whole.
+import ./pattern { Fabric, GarmentSize, Inches }
+
+pub type Length = Int
+
+pub const one_stitch = 1_000_000
+
+// Both ends are included.
+pub data Span { low: Length, high: Length }
+
+pub fn Span.has(self, length: Length) -> Bool { @low <= length <= @high }
+
+pub fn length_of(fabric: Fabric, inches: Inches) -> Length { inches.units * fabric.gauge.units }
+
+pub fn finished(count: Int) -> Length { count * one_stitch }
+
+pub fn count_of(fabric: Fabric, repeats: Int) -> Int { repeats * fabric.repeat + fabric.edge }
+
+pub fn is_in_pattern(fabric: Fabric, count: Int) -> Bool {
+  count > fabric.edge and (count - fabric.edge) % fabric.repeat == 0
+}
+
+pub fn target_band(fabric: Fabric, size: GarmentSize) -> Span {
+  Span {
+    low: length_of(fabric, size.body + size.least_ease),
+    high: length_of(fabric, size.body + size.most_ease),
+  }
+}
+
+// The terms that claims use, which share no code with the functions above. They compare
+// count / gauge with body + ease, with both sides multiplied by the gauge.
+pub spec fn stitches_in(fabric: Fabric, repeats: Int) -> Int {
+  repeats * fabric.repeat + fabric.edge
+}
+
+pub spec fn is_tight(fabric: Fabric, size: GarmentSize, count: Int) -> Bool {
+  count * 1_000_000 < (size.body.units + size.least_ease.units) * fabric.gauge.units
+}
+
+pub spec fn is_loose(fabric: Fabric, size: GarmentSize, count: Int) -> Bool {
+  count * 1_000_000 > (size.body.units + size.most_ease.units) * fabric.gauge.units
+}
+
+pub spec fn fits(fabric: Fabric, size: GarmentSize, count: Int) -> Bool {
+  not is_tight(fabric, size, count) and not is_loose(fabric, size, count)
+}
+
+// How far a count is outside the target band: below zero if it's tight, and zero if it fits.
+pub fn miss(fabric: Fabric, size: GarmentSize, count: Int) -> Length {
+  claim (result < 0) == is_tight(fabric, size, count)
+  claim (result > 0) == is_loose(fabric, size, count)
+
+  band = target_band(fabric, size)
+  length = finished(count)
+  if length < band.low { length - band.low } else { max(length - band.high, 0) }
+}
+
+// The fewest repeats that aren't too tight.
+pub fn fewest_repeats(fabric: Fabric, size: GarmentSize) -> Int {
+  claim result >= 1
+  claim every repeats: Int {
+    if repeats >= 1 {
+      is_tight(fabric, size, stitches_in(fabric, repeats)) == (repeats < result)
+    }
+  }
+
+  stitches = target_band(fabric, size).low.ceil_div(one_stitch)
+  max((stitches - fabric.edge).ceil_div(fabric.repeat), 1)
+}
+
+// The most repeats that aren't too loose, or 0 if even one is.
+pub fn most_repeats(fabric: Fabric, size: GarmentSize) -> Int {
+  claim result >= 0
+  claim every repeats: Int {
+    if repeats >= 1 {
+      is_loose(fabric, size, stitches_in(fabric, repeats)) == (repeats > result)
+    }
+  }
+
+  stitches = target_band(fabric, size).high.floor_div(one_stitch)
+  max((stitches - fabric.edge).floor_div(fabric.repeat), 0)
+}
+
+// The counts on either side of a band that none fits. There's no `below` if one repeat is too
+// loose.
+pub data Nearest { below: Int?, above: Int }
+
+pub spec fn is_whole_repeats(fabric: Fabric, count: Int) -> Bool {
+  count - fabric.edge >= fabric.repeat and (count - fabric.edge) % fabric.repeat == 0
+}
+
+// Returns none if some count fits the size.
+pub fn nearest_if_none_fits(fabric: Fabric, size: GarmentSize) -> Nearest? {
+  claim (result is none) == any repeats: Int {
+    repeats >= 1 and fits(fabric, size, stitches_in(fabric, repeats))
+  }
+
+  claim if result is some(nearest) {
+    is_whole_repeats(fabric, nearest.above) and is_loose(fabric, size, nearest.above)
+  }
+
+  // The two are one repeat apart, so no count is nearer.
+  claim if result is some(nearest) {
+    if nearest.below is some(below) {
+      below == nearest.above - fabric.repeat
+        and is_whole_repeats(fabric, below)
+        and is_tight(fabric, size, below)
+    } else {
+      nearest.above == stitches_in(fabric, 1)
+    }
+  }
+
+  fewest = fewest_repeats(fabric, size)
+  most = most_repeats(fabric, size)
+  prove if fewest <= most { fits(fabric, size, stitches_in(fabric, fewest)) }
+  if fewest <= most { return none }
+  below: Int? = if most >= 1 { count_of(fabric, most) } else { none }
+  Nearest { below, above: count_of(fabric, fewest) }
+}

@@ -1,0 +1,28 @@
+// What the designer supplies. The ranges are far wider than any sweater needs, and are there to
+// keep the arithmetic exact.
+
+pub type Inches = Decimal(3)
+pub type Body = Inches where 0 < it <= 1000
+pub type Ease = Inches where -50 <= it <= 50
+pub type Gauge = Decimal(3) where 0 < it <= 100  // stitches per inch
+pub type Count = Int where 1 <= it <= 1_000_000
+pub type Repeat = Int where 1 <= it <= 1000
+pub type Edge = Int where 0 <= it <= 1000
+
+pub data Fabric { gauge: Gauge, repeat: Repeat, edge: Edge }
+
+// One size of one part, such as the medium's chest.
+pub data GarmentSize { name: Text, body: Body, least_ease: Ease, most_ease: Ease, stitches: Count }
+  where least_ease <= most_ease
+
+// The smallest size comes first.
+pub type Sizes = List<GarmentSize> where it.size > 0
+
+pub table PartKind | title: Str {
+  chest            | "Chest"
+  arm              | "Arm"
+  neck             | "Neck"
+}
+
+pub data Part { kind: PartKind, fabric: Fabric, sizes: Sizes }
+pub data Pattern { title: Text, parts: List<Part> }
