@@ -1,0 +1,83 @@
+// Which bodies a range of sizes leaves out.
+import ./fit { Length, Span }
+import ./pattern { Fabric, GarmentSize, Part }
+
+// The bodies to which this count gives the size's desired ease.
+pub fn bodies_served(fabric: Fabric, size: GarmentSize, count: Int) -> Span {
+  Span {
+    low: fit.finished(count) - fit.length_of(fabric, size.most_ease),
+    high: fit.finished(count) - fit.length_of(fabric, size.least_ease),
+  }
+}
+
+// From the smallest body in the pattern to the largest.
+pub fn body_range(part: Part) -> Span {
+  claim every size in part.sizes { result.has(size.body.units * part.fabric.gauge.units) }
+  claim any size in part.sizes { result.low == size.body.units * part.fabric.gauge.units }
+  claim any size in part.sizes { result.high == size.body.units * part.fabric.gauge.units }
+
+  bodies = part.sizes.map(size => fit.length_of(part.fabric, size.body))
+  Span {
+    low: bodies.min() else panic("a part has a size"),
+    high: bodies.max() else panic("a part has a size"),
+  }
+}
+
+spec fn is_in_any(spans: [Span], body: Int) -> Bool {
+  any span in spans { span.low <= body <= span.high }
+}
+
+spec fn gives_ease(fabric: Fabric, size: GarmentSize, count: Int, body: Int) -> Bool {
+  size.least_ease.units * fabric.gauge.units
+    <= count * 1_000_000 - body
+    <= size.most_ease.units * fabric.gauge.units
+}
+
+// The runs of bodies that no size serves, smallest first, if each size has its count in `counts`.
+pub fn uncovered(part: Part, counts: [Int]) -> List<Span> {
+  require counts.size == part.sizes.size
+  claim every body: Length {
+    is_in_any(result, body)
+      == (body_range(part).has(body) and every at in 0..counts.size {
+        not gives_ease(part.fabric, part.sizes[at], counts[at], body)
+      })
+  }
+
+  range = body_range(part)
+  var gaps: List<Span> = [range]
+  for done, size in part.sizes {
+    invariant every body: Length {
+      is_in_any(gaps, body)
+        == (range.has(body) and every at in 0..done {
+          not gives_ease(part.fabric, part.sizes[at], counts[at], body)
+        })
+    }
+
+    gaps = without(gaps, bodies_served(part.fabric, size, counts[done]))
+  }
+
+  gaps
+}
+
+fn without(gaps: [Span], served: Span) -> List<Span> {
+  claim every body: Length {
+    is_in_any(result, body) == (is_in_any(gaps, body) and not served.has(body))
+  }
+
+  var left = List<Span>()
+  for done, gap in gaps {
+    invariant every body: Length {
+      is_in_any(left, body) == (is_in_any(gaps[..done], body) and not served.has(body))
+    }
+
+    if gap.low < served.low {
+      left.push(Span { ..gap, high: min(gap.high, served.low - 1) })
+    }
+
+    if gap.high > served.high {
+      left.push(Span { ..gap, low: max(gap.low, served.high + 1) })
+    }
+  }
+
+  left
+}
