@@ -26,3 +26,9 @@
   rounded.
 - A count has at least one repeat. If even one repeat is too loose, there's no nearest count on the
   tight side, and the chart says so.
+- Among the counts that keep the rules, the proposal has, in this order: the least distance outside
+  the bands, the fewest uneven jumps, the least room for bodies to fall between neighboring sizes,
+  the fewest changes to the designer's counts, and the least distance from the bands' middles. So a
+  count that fits may still be changed. A tie goes to the roomier count.
+- A size that no count fits is still given one: the nearer of the two, unless the order of sizes
+  needs another.
