@@ -4,7 +4,8 @@
 pub type Inches = Decimal(3)
 pub type Body = Inches where 0 < it <= 1000
 pub type Ease = Inches where -50 <= it <= 50
-pub type Gauge = Decimal(3) where 0 < it <= 100  // stitches per inch
+pub type PerInch = Decimal(3)
+pub type Gauge = PerInch where 0 < it <= 100
 pub type Count = Int where 1 <= it <= 1_000_000
 pub type Repeat = Int where 1 <= it <= 1000
 pub type Edge = Int where 0 <= it <= 1000

@@ -1,0 +1,69 @@
+import ./samples { small_file }
+
+test "reads each part of a pattern" {
+  read = read_pattern(small_file)
+  expect read.title == "Test Pullover"
+  expect read.parts.map(part => part.kind) == [:chest, :arm, :neck]
+  expect read.parts.map(part => part.fabric) == [
+    Fabric { gauge: 5, repeat: 8, edge: 2 },
+    Fabric { gauge: 5, repeat: 6, edge: 0 },
+    Fabric { gauge: 6, repeat: 4, edge: 0 },
+  ]
+  expect read.parts[1].sizes[0]
+    == GarmentSize { name: "S", body: 10.25, least_ease: 1.5, most_ease: 2, stitches: 60 }
+  expect read.parts[2].sizes[2]
+    == GarmentSize { name: "L", body: 16, least_ease: -1, most_ease: 0, stitches: 96 }
+}
+
+test "a byte-order mark, CR LF, capitals, tabs and no-break spaces make no difference" {
+  untidy = "\u{FEFF}" + small_file
+    .replace("\n", " \r\n")
+    .replace("[arm]", "[Arm]")
+    .replace("body: 32 36 ", "Body :32\t36\u{A0}")
+  expect read_pattern(untidy) == read_pattern(small_file)
+}
+
+test "the title may be left out" {
+  expect read_pattern(small_file.replace("title: Test Pullover", "")).title == "Sweater"
+}
+
+// The message for the sample file after one change to it.
+fn complaint(before: Str, after: Str) -> Text {
+  _ = read_pattern(small_file.replace(before, after)) catch e {
+    return if e.line is some(line) { "{line}: {e.message}" } else { e.message }
+  }
+
+  "accepted"
+}
+
+test complaint {
+  "gauge: 5", ""                     => `the top of the file has no "gauge:" line`
+  "gauge: 5", "gauge 5"              => `3: expected a name and a colon, as in "gauge: 5.5"`
+  "gauge: 5", "guage: 5"             => "3: guage: expected one of title, gauge, sizes"
+  "gauge: 5", "gauge:"               => "3: gauge: there's nothing after the colon"
+  "gauge: 5", "gauge: 0"             => "3: gauge: 0 is outside the range 0.001 to 100"
+  "gauge: 5", "gauge: 5,5"           => `3: gauge: "5,5" isn't a number with at most 3 decimal places`
+  "S (M, L)", "()"                   => "4: sizes: there has to be at least one"
+  "S (M, L)", "S M S"                => `4: sizes: "S" is there twice`
+  "[arm]", "[leg]"                   => "14: expected [chest], [arm] or [neck]"
+  "[arm]", "[chest]"                 => "14: [chest] is given twice"
+  "repeat: 8", ""                    => `6: [chest] has no "repeat:" line`
+  "repeat: 8", "repeat: 0"           => "7: repeat: 0 is outside the range 1 to 1000"
+  "edge: 2", "repeat: 2"             => "8: repeat: this is given twice"
+  "edge: 2", "edge: -1"              => "8: edge: -1 is outside the range 0 to 1000"
+  "most ease: 6", "most ease: 51"    => "10: most ease: 51 is outside the range -50 to 50"
+  "most ease: 6", "most ease: 6 1 6" => "10: most ease: this is below the least ease for M"
+  "most ease: 6", "most ease: 6 6"   => "10: most ease: expected 3 numbers, one for each size, but found 2"
+  "32 36 40", "32"                   => "11: body: expected 3 numbers, one for each size, but found 1"
+  "32 36 40", "32 0 40"              => "11: body: 0 is outside the range 0.001 to 1000"
+  "32 36 40", "32 36.0625 40"        => `11: body: "36.0625" isn't a number with at most 3 decimal places`
+  "178", "178.5"                     => `12: stitches: "178.5" isn't a whole number`
+  "178", "0"                         => "12: stitches: 0 is outside the range 1 to 1000000"
+}
+
+test "all three parts are needed" {
+  expect read_pattern(small_file.cut_text("[neck]").0) fails Mistake {
+    line: none,
+    message: "there's no [neck] section",
+  }
+}
