@@ -1,0 +1,102 @@
+// The numbers and phrases that the chart and the text report share.
+import ./fit { Length, Nearest, Span }
+import ./pattern { Fabric, Part }
+import ./review { Graded, Grading, Review }
+
+type Hundredths = Decimal(2)
+
+pub fn inches(fabric: Fabric, length: Length) -> Text {
+  Hundredths.units(length).div(10 * fabric.gauge.units, :half_up).text()
+}
+
+pub fn signed_inches(fabric: Fabric, length: Length) -> Text {
+  (if length < 0 { "-" } else { "+" }) + inches(fabric, length.abs())
+}
+
+pub fn span(fabric: Fabric, range: Span) -> Text {
+  low = inches(fabric, range.low)
+  high = inches(fabric, range.high)
+  if low == high { low } else { "{low}–{high}" }
+}
+
+pub fn verdict(fabric: Fabric, graded: Graded) -> Text {
+  if graded.miss == 0 { return "fits" }
+  rounded = inches(fabric, graded.miss.abs())
+  amount: Text = if rounded == "0.00" { "<0.01" } else { rounded }
+  "{amount} {if graded.miss < 0 { "tight" } else { "loose" }}"
+}
+
+// Says how the part is knitted, and its desired ease.
+pub fn setup(part: Part) -> Text {
+  fabric = part.fabric
+  edge: Text = if fabric.edge == 0 { "" } else { " + {fabric.edge}" }
+  first = part.sizes[0]
+  is_one_ease = part.sizes.all(
+    size => size.least_ease == first.least_ease and size.most_ease == first.most_ease
+  )
+  least = first.least_ease.text().without_trailing_zeros()
+  most = first.most_ease.text().without_trailing_zeros()
+  ease: Text = if not is_one_ease {
+    "ease varies by size"
+  } else if least == most {
+    "{least} in of ease"
+  } else {
+    "{least} to {most} in of ease"
+  }
+
+  gauge = fabric.gauge.text().without_trailing_zeros()
+  "{gauge} sts per inch, multiple of {fabric.repeat}{edge}, {ease}"
+}
+
+pub fn tally(grading: Grading) -> Text {
+  fitting = grading.sizes.size - grading.misses()
+  jumps = grading.uneven_jumps().with_noun("uneven jump", "uneven jumps")
+  gaps = grading.gaps.size.with_noun("gap", "gaps")
+  "{fitting} of {grading.sizes.size} fit, {jumps}, {gaps}"
+}
+
+// The counts as a pattern prints them, such as "170 (186, 202)".
+pub fn count_line(grading: Grading) -> Text {
+  counts = grading.sizes.map(size => "{size.count}")
+  if counts.size == 1 { counts[0] } else { "{counts[0]} ({counts[1..].join(", ")})" }
+}
+
+pub fn gap_line(fabric: Fabric, grading: Grading) -> Text {
+  if grading.gaps.is_empty() { return "none" }
+  grading.gaps.map(gap => span(fabric, gap)).join(", ")
+}
+
+// What the numbers in a size's row don't say by themselves.
+pub fn notes(review: Review, at: Int) -> List<Text> {
+  fabric = review.part.fabric
+  written = review.written.sizes[at]
+  proposed = review.proposed.sizes[at]
+  nearest = review.nearest[at]
+
+  var lines = List<Text>()
+  if nearest is some(counts) { lines.push(no_fit(fabric, counts)) }
+  is_left_roomy = if nearest is some(counts) {
+    proposed.count > counts.above
+  } else {
+    proposed.miss > 0
+  }
+
+  if is_left_roomy { lines.push("Left roomy, so as not to shrink.") }
+  if not written.is_in_pattern {
+    lines.push("{written.count} breaks the repeat.")
+  } else if written.miss == 0 and proposed.miss == 0 and proposed.count != written.count {
+    lines.push("Changed to suit the other sizes.")
+  }
+
+  lines
+}
+
+fn no_fit(fabric: Fabric, nearest: Nearest) -> Text {
+  above = measured(fabric, nearest.above)
+  below = nearest.below else return "No count fits: nearest {above}, none smaller."
+  "No count fits: nearest {measured(fabric, below)} and {above}."
+}
+
+fn measured(fabric: Fabric, count: Int) -> Text {
+  "{count} ({inches(fabric, fit.finished(count))})"
+}

@@ -1,0 +1,46 @@
+import ./pattern { Sizes }
+import ./samples { cables, plain, sized }
+
+fn reviewed(fabric: Fabric, sizes: Sizes) -> Review { Review(Part { kind: :arm, fabric, sizes }) }
+
+test "lengths are rounded to hundredths of an inch" {
+  fabric = Fabric { ..plain, gauge: 6 }
+  expect inches(fabric, fit.finished(100)) == "16.67"
+  expect signed_inches(fabric, fit.finished(-2)) == "-0.33"
+  expect signed_inches(fabric, 0) == "+0.00"
+}
+
+test "a miss too small to print is still a miss" {
+  review = reviewed(plain, [sized(10.001, 0, 1, 10), sized(10, 0, 1, 11), sized(10, 0, 1, 12)])
+  expect review.written.sizes.map(size => verdict(plain, size))
+    == ["<0.01 tight", "fits", "1.00 loose"]
+}
+
+test "a size that no count fits says so, with the nearest counts" {
+  review = reviewed(cables, [sized(1, 0, 0, 10), sized(36, 1.5, 2.5, 190)])
+  expect notes(review, 0) == ["No count fits: nearest 10 (2.00), none smaller."]
+  expect notes(review, 1)
+    == ["No count fits: nearest 186 (37.20) and 194 (38.80).", "190 breaks the repeat."]
+}
+
+test "a size that's held up by a smaller one says so" {
+  review = reviewed(plain, [sized(40, 0, 0, 40), sized(30, 0, 0, 30), sized(30.5, 0, 0, 30)])
+  expect notes(review, 0).is_empty()
+  expect notes(review, 1) == ["Left roomy, so as not to shrink."]
+  expect notes(review, 2)
+    == ["No count fits: nearest 30 (30.00) and 31 (31.00).", "Left roomy, so as not to shrink."]
+}
+
+test "a good count that's changed says why" {
+  review = reviewed(plain, [sized(30, 2, 6, 34), sized(34, 2, 6, 36), sized(38, 2, 6, 42)])
+  expect notes(review, 1) == ["Changed to suit the other sizes."]
+  expect tally(review.written) == "3 of 3 fit, 2 uneven jumps, 1 gap"
+  expect gap_line(plain, review.written) == "34.00–36.00"
+  expect count_line(review.proposed) == "34 (38, 42)"
+}
+
+test "round numbers keep their zeros" {
+  review = reviewed(Fabric { ..cables, gauge: 10 }, [sized(30, 0, 10, 354)])
+  expect setup(review.part) == "10 sts per inch, multiple of 8 + 2, 0 to 10 in of ease"
+  expect count_line(review.proposed) == "354"
+}
