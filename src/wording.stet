@@ -48,10 +48,16 @@ pub fn setup(part: Part) -> Text {
   "{gauge} sts per inch, multiple of {fabric.repeat}{edge}, {ease}"
 }
 
-pub fn tally(grading: Grading) -> Text {
+pub fn tally(fabric: Fabric, grading: Grading) -> Text {
   fitting = grading.sizes.size - grading.misses()
   jumps = grading.uneven_jumps().with_noun("uneven jump", "uneven jumps")
-  gaps = grading.gaps.size.with_noun("gap", "gaps")
+  width = grading.gaps.sum(gap => gap.high - gap.low)
+  gaps: Text = if grading.gaps.is_empty() {
+    "no gaps"
+  } else {
+    "{grading.gaps.size.with_noun("gap", "gaps")} ({inches(fabric, width)} in)"
+  }
+
   "{fitting} of {grading.sizes.size} fit, {jumps}, {gaps}"
 }
 

@@ -34,7 +34,7 @@ test "a size that's held up by a smaller one says so" {
 test "a good count that's changed says why" {
   review = reviewed(plain, [sized(30, 2, 6, 34), sized(34, 2, 6, 36), sized(38, 2, 6, 42)])
   expect notes(review, 1) == ["Changed to suit the other sizes."]
-  expect tally(review.written) == "3 of 3 fit, 2 uneven jumps, 1 gap"
+  expect tally(plain, review.written) == "3 of 3 fit, 2 uneven jumps, 1 gap (2.00 in)"
   expect gap_line(plain, review.written) == "34.00–36.00"
   expect count_line(review.proposed) == "34 (38, 42)"
 }
