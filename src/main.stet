@@ -2,14 +2,17 @@
 import cli
 import io
 import system
+import ./chart
 import ./pattern
 import ./reader
 import ./report
 
-// Compares a sweater pattern's finished measurements with body sizes, and proposes better counts.
+// Charts a sweater's finished measurements against body sizes as an SVG, and proposes better
+// counts.
 data Options {
   pattern: cli.File,  // the pattern file
   out: cli.File?,     // save to this file instead of printing
+  text: Bool,         // write a text table instead of the chart
 }
 
 Options is cli.Cli { pattern as "PATTERN", out as "-o --out FILE" }
@@ -34,7 +37,7 @@ fn run(options: Options) {
   }
 
   if is_input { fail Failure.would_overwrite }
-  output = report.write(sweater)
+  output = if options.text { report.write(sweater) } else { chart.draw(sweater) }
   io.save_or_print(out, add => add(output)) catch e { fail Failure.write_failed("{e}") }
 }
 

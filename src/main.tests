@@ -12,9 +12,16 @@ fn refusal(exit_code: u8, message: Str) -> CommandResult {
   CommandResult { exit_code, stderr: "sweater-chart: {message}\n" }
 }
 
-test "the report is printed" with scenarios {
+test "--text prints the report" with scenarios {
   with_tool(() => {
-    expect run_command("small.txt") == CommandResult { stdout: small_report.utf8_lossy() }
+    expect run_command("small.txt --text") == CommandResult { stdout: small_report.utf8_lossy() }
+  })
+}
+
+test "the chart is printed" with scenarios {
+  with_tool(() => {
+    expect run_command("small.txt")
+      == CommandResult { stdout: chart.draw(reader.read_pattern(small_file)) }
   })
 }
 

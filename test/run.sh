@@ -20,7 +20,7 @@ expect_text() {
 
 examples=$(dirname "$0")/../examples
 
-expect_exit 0 "$PROGRAM" "$examples/harbor.txt"
+expect_exit 0 "$PROGRAM" "$examples/harbor.txt" --text
 expect_text out 'Counts: 162 (178, 194, 210, 226, 242, 258, 274, 290, 306, 322, 338)'
 expect_text out 'No count fits: nearest 66 (13.20) and 72 (14.40).'
 

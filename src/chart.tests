@@ -1,0 +1,58 @@
+import ./reader
+import ./samples { small_file }
+
+fn chart_of(file: Str) -> Text { draw(reader.read_pattern(file)) }
+
+// The lines that draw elements with exactly this class.
+fn elements(image: Str, tag: Str, class: Str) -> List<Text> {
+  image.lines().filter(line => line.starts_with("<{tag} class=\"{class}\"")).map(line => "{line}")
+}
+
+// An attribute's first number.
+fn number(element: Str, attribute: Str) -> F64 {
+  rest = element.cut_text(" {attribute}=\"").1 else panic("the element has that attribute")
+  rest.cut('"').0.trim_prefix("M").cut(' ').0.to_float() else panic("it's a number")
+}
+
+// Measures a place on the first panel against its ticks at 34 and 44 inches, as a reader would.
+fn chest_inches(image: Str, x: F64) -> Text {
+  labels = elements(image, "text", "small quiet middle")
+  places = ["34", "44"].map(
+    label => number(
+      labels.first_where(line => line.contains(">{label}<")) else panic("it's a tick"),
+      "x",
+    )
+  )
+  (34.0 + 10.0 * (x - places[0]) / (places[1] - places[0])).to_fixed(1)
+}
+
+fn chest_places(image: Str, tag: Str, class: Str, attribute: Str) -> List<Text> {
+  elements(image, tag, class).map(element => chest_inches(image, number(element, attribute)))
+}
+
+test "dots, bands and diamonds stand at their measurements" {
+  image = chart_of(small_file)
+  expect chest_places(image, "circle", "body", "cx")[..3] == ["32.0", "36.0", "40.0"]
+  expect chest_places(image, "circle", "good", "cx")[..2] == ["35.6", "44.0"]
+  expect chest_places(image, "circle", "bad", "cx")[0] == "37.2"
+  expect chest_places(image, "rect", "band", "x")[..3] == ["34.0", "38.0", "42.0"]
+
+  band = elements(image, "rect", "band")[0]
+  expect chest_inches(image, number(band, "x") + number(band, "width")) == "38.0"
+
+  diamonds = elements(image, "path", "proposed").map(path => chest_inches(image, number(path, "d")))
+  expect diamonds[..3] == ["35.6", "38.8", "42.0"]
+}
+
+test "every size of every part has its pair of dots" {
+  image = chart_of(small_file)
+  expect ["body", "good", "bad"].map(class => elements(image, "circle", class).size) == [9, 7, 2]
+}
+
+test "names can't break the picture" {
+  image = chart_of(
+    small_file.replace("Test Pullover", "<b>Knit & \u{1}purl").replace("S (M", "</text> (M")
+  )
+  expect image.contains(">&lt;b&gt;Knit &amp; \u{FFFD}purl</text>")
+  expect image.contains(">&lt;/text&gt;</text>")
+}

@@ -1,0 +1,94 @@
+// Draws one part: a row of dots for each size, on an axis of inches.
+import ./fit { Length }
+import ./review { Review }
+import ./scale { Scale }
+import ./svg { Canvas }
+import ./wording
+
+// Where the columns begin and end, which is the same in every panel.
+pub data Layout { left: F64, plot_left: F64, plot_right: F64, right: F64 }
+
+const row_height = 28.0
+
+type Panel { review: read Review, layout: Layout, scale: Scale }
+
+// Returns where the panel ends.
+pub fn draw(edit canvas: Canvas, review: Review, layout: Layout, top: F64) -> F64 {
+  panel = Panel { review, layout, scale: scale_for(review, layout) }
+  canvas.text("heading", layout.left, top + 10.0, review.part.kind.title)
+  canvas.text("quiet", layout.plot_left, top + 10.0, wording.setup(review.part))
+
+  first_row = top + 50.0
+  var edges: List<F64> = [first_row]
+  for at in 0..review.part.sizes.size { edges.push(edges[at] + row_height) }
+  panel.draw_grid(edit canvas, edges)
+  for at in 0..review.part.sizes.size {
+    panel.draw_row(edit canvas, at, edges[at] + row_height / 2.0)
+  }
+
+  edges[edges.size - 1]
+}
+
+fn in_inches(review: Review, length: Length) -> F64 {
+  F64(length) / F64(fit.length_of(review.part.fabric, 1))
+}
+
+fn Panel.x(self, length: Length) -> F64 { @scale.x(in_inches(@review, length)) }
+
+fn scale_for(review: Review, layout: Layout) -> Scale {
+  fabric = review.part.fabric
+  var shown = List<Length>()
+  for at, size in review.part.sizes {
+    band = fit.target_band(fabric, size)
+    shown.extend([fit.length_of(fabric, size.body), band.low, band.high])
+    shown.push(fit.finished(review.written.sizes[at].count))
+    shown.push(fit.finished(review.proposed.sizes[at].count))
+    if review.nearest[at] is some(nearest) {
+      shown.push(fit.finished(nearest.above))
+      if nearest.below is some(below) { shown.push(fit.finished(below)) }
+    }
+  }
+
+  lowest = shown.min() else panic("a part has a size")
+  highest = shown.max() else panic("a part has a size")
+  Scale(in_inches(review, lowest), in_inches(review, highest), layout.plot_left, layout.plot_right)
+}
+
+// `edges` has the top of each row, and then the bottom of the last.
+fn Panel.draw_grid(self, edit canvas: Canvas, edges: [F64]) {
+  for at in 1..edges.size - 1 by 2 {
+    middle = (edges[at] + edges[at + 1]) / 2.0
+    canvas.bar("stripe", @layout.left, @layout.right, middle, edges[at + 1] - edges[at])
+  }
+
+  top = edges[0]
+  bottom = edges[edges.size - 1]
+  for (x, label) in @scale.ticks() {
+    canvas.line("grid", (x, top), (x, bottom))
+    canvas.text("small quiet middle", x, top - 11.0, label)
+  }
+
+  canvas.text("small quiet", @layout.left + 6.0, top - 11.0, "Size")
+  for y in [top, bottom] { canvas.line("rule", (@layout.left, y), (@layout.right, y)) }
+}
+
+fn Panel.draw_row(self, edit canvas: Canvas, at: Int, y: F64) {
+  fabric = @review.part.fabric
+  size = @review.part.sizes[at]
+  written = @review.written.sizes[at]
+  band = fit.target_band(fabric, size)
+  body_x = @x(fit.length_of(fabric, size.body))
+  written_x = @x(fit.finished(written.count))
+
+  canvas.text(
+    if written.miss == 0 { "strong" } else { "strong bad" },
+    @layout.left + 6.0,
+    y,
+    size.name,
+  )
+  canvas.bar("band", @x(band.low), @x(band.high), y, 20.0)
+  canvas.line("link", (body_x, y), (written_x, y))
+  canvas.dot("body", body_x, y)
+  canvas.dot(if written.miss == 0 { "good" } else { "bad" }, written_x, y)
+  canvas.diamond("proposed", @x(fit.finished(@review.proposed.sizes[at].count)), y)
+}

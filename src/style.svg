@@ -1,0 +1,20 @@
+<style>
+text { font: 13px Helvetica, Arial, "Liberation Sans", sans-serif; fill: #2b2a33; }
+.paper { fill: #fffdf8; }
+.title { font: bold 30px Georgia, "Liberation Serif", serif; }
+.heading { font: bold 21px Georgia, "Liberation Serif", serif; }
+.end { text-anchor: end; }
+.middle { text-anchor: middle; }
+.strong { font-weight: bold; }
+.small { font-size: 11.5px; }
+text.quiet { fill: #6d6a73; }
+.rule { stroke: #2b2a33; }
+.grid { stroke: #e6e0d4; }
+.stripe { fill: #f7f3ea; }
+.band { fill: #b9dfc6; }
+.link { stroke: #98949c; stroke-width: 1.5; }
+.body { fill: #fffdf8; stroke: #55525c; stroke-width: 1.6; }
+.good { fill: #1d4a38; }
+.bad { fill: #c62831; }
+.proposed { fill: none; stroke: #2a5bd0; stroke-width: 1.6; }
+</style>
