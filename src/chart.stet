@@ -1,5 +1,6 @@
 // The whole picture: a title, a key, and a panel for each part.
 import unicode
+import ./figures
 import ./panel { Layout }
 import ./pattern { Pattern }
 import ./review { Review }
@@ -32,7 +33,7 @@ fn layout_for(sweater: Pattern) -> Layout {
 
   plot_left = margin + max(20.0 + 9.5 * F64(longest_name), 84.0)
   plot_right = plot_left + plot_width
-  Layout { left: margin, plot_left, plot_right, right: plot_right }
+  Layout { left: margin, plot_left, plot_right, right: plot_right + figures.width }
 }
 
 table Symbol | label: Str {
@@ -41,19 +42,24 @@ table Symbol | label: Str {
   good       | "Finished as written, fits"
   bad        | "Finished as written, misses"
   proposed   | "Proposed"
+  even       | "Jump from the size before"
+  intended   | "Jump between the target bands"
+  uneven     | "Uneven jump"
 }
 
-const key_columns = 3
+const key_columns = 5
 
 // Returns where the key ends.
 fn draw_key(edit canvas: Canvas, top: F64) -> F64 {
   var y = top
   for at, symbol in Symbol.all {
-    x = margin + 12.0 + 250.0 * F64(at % key_columns)
+    x = margin + 12.0 + 290.0 * F64(at % key_columns)
     y = top + 26.0 * F64(at / key_columns)
     match symbol {
       :body | :good | :bad => canvas.dot("key {symbol.name}", x, y)
       :band => canvas.bar("key band", x - 12.0, x + 12.0, y, 16.0)
+      :even | :uneven => canvas.bar("key {symbol.name}", x - 12.0, x + 12.0, y, 10.0)
+      :intended => canvas.line("key intended", (x, y - 8.0), (x, y + 8.0))
       :proposed => canvas.diamond("key proposed", x, y)
     }
 

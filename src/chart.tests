@@ -56,3 +56,24 @@ test "names can't break the picture" {
   expect image.contains(">&lt;b&gt;Knit &amp; \u{FFFD}purl</text>")
   expect image.contains(">&lt;/text&gt;</text>")
 }
+
+fn words(image: Str, class: Str) -> List<Text> {
+  elements(image, "text", class)
+    .map(element => "{element.trim_suffix("</text>").cut('>').1 else ""}")
+}
+
+test "changed counts, misses and broken repeats stand out" {
+  image = chart_of(small_file)
+  expect words(image, "strong changed end") == ["194", "210", "104", "104"]
+  expect words(image, "strong bad end") == ["220"]
+  expect words(image, "strong bad")
+    == ["M", "0.80 tight", "M", "0.20 loose", "0.20 loose", "1.33 loose"]
+}
+
+test "uneven jumps stand out, with bars in proportion" {
+  image = chart_of(small_file)
+  expect words(image, "strong warning end") == ["+1.60", "+6.80", "-2.00", "+0.00"]
+
+  // The longest bar is 58 pixels, and 1.6 / 6.8 of that is 13.6.
+  expect elements(image, "rect", "uneven").map(bar => number(bar, "width"))[..2] == [13.6, 58.0]
+}

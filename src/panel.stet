@@ -1,4 +1,5 @@
 // Draws one part: a row of dots for each size, on an axis of inches.
+import ./figures { Figures }
 import ./fit { Length }
 import ./review { Review }
 import ./scale { Scale }
@@ -22,8 +23,12 @@ pub fn draw(edit canvas: Canvas, review: Review, layout: Layout, top: F64) -> F6
   var edges: List<F64> = [first_row]
   for at in 0..review.part.sizes.size { edges.push(edges[at] + row_height) }
   panel.draw_grid(edit canvas, edges)
+  numbers = Figures(review, layout.plot_right)
+  numbers.draw_headings(edit canvas, first_row - 11.0)
   for at in 0..review.part.sizes.size {
-    panel.draw_row(edit canvas, at, edges[at] + row_height / 2.0)
+    y = edges[at] + row_height / 2.0
+    panel.draw_row(edit canvas, at, y)
+    numbers.draw_row(edit canvas, at, y)
   }
 
   edges[edges.size - 1]

@@ -17,4 +17,9 @@ text.quiet { fill: #6d6a73; }
 .good { fill: #1d4a38; }
 .bad { fill: #c62831; }
 .proposed { fill: none; stroke: #2a5bd0; stroke-width: 1.6; }
+.changed { fill: #2a5bd0; }
+.even { fill: #c9c4bb; }
+.uneven { fill: #ee9422; }
+.warning { fill: #b05e00; }
+.intended { stroke: #2b2a33; stroke-width: 1.2; }
 </style>
