@@ -45,6 +45,7 @@ table Symbol | label: Str {
   even       | "Jump from the size before"
   intended   | "Jump between the target bands"
   uneven     | "Uneven jump"
+  nearest    | "Nearest counts, where none fits"
 }
 
 const key_columns = 5
@@ -59,7 +60,7 @@ fn draw_key(edit canvas: Canvas, top: F64) -> F64 {
       :body | :good | :bad => canvas.dot("key {symbol.name}", x, y)
       :band => canvas.bar("key band", x - 12.0, x + 12.0, y, 16.0)
       :even | :uneven => canvas.bar("key {symbol.name}", x - 12.0, x + 12.0, y, 10.0)
-      :intended => canvas.line("key intended", (x, y - 8.0), (x, y + 8.0))
+      :intended | :nearest => canvas.line("key {symbol.name}", (x, y - 8.0), (x, y + 8.0))
       :proposed => canvas.diamond("key proposed", x, y)
     }
 

@@ -77,3 +77,22 @@ test "uneven jumps stand out, with bars in proportion" {
   // The longest bar is 58 pixels, and 1.6 / 6.8 of that is 13.6.
   expect elements(image, "rect", "uneven").map(bar => number(bar, "width"))[..2] == [13.6, 58.0]
 }
+
+test "where no count fits, the chart says so and marks the nearest on either side" {
+  // A band of 39.0 to 40.0 inches falls between 194 and 202 stitches.
+  image = chart_of(small_file.replace("ease: 2\nmost ease: 6", "ease: 2 3 2\nmost ease: 6 4 6"))
+  expect chest_places(image, "line", "nearest", "x1")[..2] == ["38.8", "40.4"]
+  expect words(image, "small strong bad end") == ["194 sts", "60 sts"]
+  expect words(image, "small strong bad") == [
+    "202 sts",
+    "No count fits: nearest 194 (38.80) and 202 (40.40).",
+    "66 sts",
+    "No count fits: nearest 60 (12.00) and 66 (13.20).",
+  ]
+}
+
+test "where even one repeat is too loose, only that count is marked" {
+  image = chart_of(small_file.replace("repeat: 6", "repeat: 100"))
+  expect elements(image, "line", "nearest").size == 3
+  expect words(image, "small strong bad").has("No count fits: nearest 100 (20.00), none smaller.")
+}

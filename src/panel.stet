@@ -1,6 +1,6 @@
 // Draws one part: a row of dots for each size, on an axis of inches.
 import ./figures { Figures }
-import ./fit { Length }
+import ./fit { Length, Nearest }
 import ./review { Review }
 import ./scale { Scale }
 import ./svg { Canvas }
@@ -10,6 +10,7 @@ import ./wording
 pub data Layout { left: F64, plot_left: F64, plot_right: F64, right: F64 }
 
 const row_height = 28.0
+const note_height = 17.0
 
 type Panel { review: read Review, layout: Layout, scale: Scale }
 
@@ -21,7 +22,10 @@ pub fn draw(edit canvas: Canvas, review: Review, layout: Layout, top: F64) -> F6
 
   first_row = top + 50.0
   var edges: List<F64> = [first_row]
-  for at in 0..review.part.sizes.size { edges.push(edges[at] + row_height) }
+  for at in 0..review.part.sizes.size {
+    edges.push(edges[at] + row_height + note_height * F64(wording.notes(review, at).size))
+  }
+
   panel.draw_grid(edit canvas, edges)
   numbers = Figures(review, layout.plot_right)
   numbers.draw_headings(edit canvas, first_row - 11.0)
@@ -29,6 +33,15 @@ pub fn draw(edit canvas: Canvas, review: Review, layout: Layout, top: F64) -> F6
     y = edges[at] + row_height / 2.0
     panel.draw_row(edit canvas, at, y)
     numbers.draw_row(edit canvas, at, y)
+    for line, note in wording.notes(review, at) {
+      class = if line == 0 and review.nearest[at] is not none {
+        "small strong bad"
+      } else {
+        "small quiet"
+      }
+
+      canvas.text(class, numbers.written_left() + 16.0, y + note_height * F64(line + 1), note)
+    }
   }
 
   edges[edges.size - 1]
@@ -92,8 +105,22 @@ fn Panel.draw_row(self, edit canvas: Canvas, at: Int, y: F64) {
     size.name,
   )
   canvas.bar("band", @x(band.low), @x(band.high), y, 20.0)
+  if @review.nearest[at] is some(nearest) { @draw_nearest(edit canvas, nearest, y) }
   canvas.line("link", (body_x, y), (written_x, y))
   canvas.dot("body", body_x, y)
   canvas.dot(if written.miss == 0 { "good" } else { "bad" }, written_x, y)
   canvas.diamond("proposed", @x(fit.finished(@review.proposed.sizes[at].count)), y)
+}
+
+// The labels go on the line that the row's note has made room for, and point away from each other.
+fn Panel.draw_nearest(self, edit canvas: Canvas, nearest: Nearest, y: F64) {
+  if nearest.below is some(below) {
+    x = @x(fit.finished(below))
+    canvas.line("nearest", (x, y - 11.0), (x, y + 24.0))
+    canvas.text("small strong bad end", x - 5.0, y + note_height + 1.0, "{below} sts")
+  }
+
+  x = @x(fit.finished(nearest.above))
+  canvas.line("nearest", (x, y - 11.0), (x, y + 24.0))
+  canvas.text("small strong bad", x + 5.0, y + note_height + 1.0, "{nearest.above} sts")
 }
