@@ -46,6 +46,7 @@ table Symbol | label: Str {
   intended   | "Jump between the target bands"
   uneven     | "Uneven jump"
   nearest    | "Nearest counts, where none fits"
+  coverage   | "Bodies covered, and uncovered"
 }
 
 const key_columns = 5
@@ -61,6 +62,10 @@ fn draw_key(edit canvas: Canvas, top: F64) -> F64 {
       :band => canvas.bar("key band", x - 12.0, x + 12.0, y, 16.0)
       :even | :uneven => canvas.bar("key {symbol.name}", x - 12.0, x + 12.0, y, 10.0)
       :intended | :nearest => canvas.line("key {symbol.name}", (x, y - 8.0), (x, y + 8.0))
+      :coverage => {
+        canvas.bar("key covered", x - 12.0, x + 12.0, y, 8.0)
+        canvas.bar("key gap", x + 3.0, x + 12.0, y, 16.0)
+      }
       :proposed => canvas.diamond("key proposed", x, y)
     }
 

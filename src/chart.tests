@@ -96,3 +96,16 @@ test "where even one repeat is too loose, only that count is marked" {
   expect elements(image, "line", "nearest").size == 3
   expect words(image, "small strong bad").has("No count fits: nearest 100 (20.00), none smaller.")
 }
+
+test "uncovered bodies are marked on the axis, and listed with the proposed counts" {
+  image = chart_of(small_file)
+  gap = elements(image, "rect", "gap")[0]
+  expect chest_inches(image, number(gap, "x")) == "35.2"
+  expect chest_inches(image, number(gap, "x") + number(gap, "width")) == "38.0"
+  expect elements(image, "rect", "gap").size == 6
+  expect words(image, "summary")[..2] == ["35.20–38.00", "none"]
+  expect words(image, "summary strong changed")
+    == ["178 (194, 210)", "60 (66, 72)", "100 (104, 104)"]
+  expect words(image, "small strong")[0] == "2 of 3 fit, 2 uneven jumps, 1 gap (2.80 in)"
+  expect words(image, "small strong changed")[0] == "3 of 3 fit, 0 uneven jumps, no gaps"
+}

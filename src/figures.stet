@@ -47,6 +47,17 @@ pub fn Figures.draw_headings(self, edit canvas: Canvas, y: F64) {
   }
 }
 
+pub fn Figures.draw_tallies(self, edit canvas: Canvas, y: F64) {
+  fabric = @review.part.fabric
+  canvas.text("small strong", @written_left() + 16.0, y, wording.tally(fabric, @review.written))
+  canvas.text(
+    "small strong changed",
+    @proposed_left() + 16.0,
+    y,
+    wording.tally(fabric, @review.proposed),
+  )
+}
+
 pub fn Figures.draw_row(self, edit canvas: Canvas, at: Int, y: F64) {
   fabric = @review.part.fabric
   body = wording.inches(fabric, fit.length_of(fabric, @review.part.sizes[at].body))

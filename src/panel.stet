@@ -1,7 +1,8 @@
 // Draws one part: a row of dots for each size, on an axis of inches.
+import ./coverage
 import ./figures { Figures }
 import ./fit { Length, Nearest }
-import ./review { Review }
+import ./review { Grading, Review }
 import ./scale { Scale }
 import ./svg { Canvas }
 import ./wording
@@ -11,6 +12,7 @@ pub data Layout { left: F64, plot_left: F64, plot_right: F64, right: F64 }
 
 const row_height = 28.0
 const note_height = 17.0
+const summary_height = 20.0
 
 type Panel { review: read Review, layout: Layout, scale: Scale }
 
@@ -44,7 +46,11 @@ pub fn draw(edit canvas: Canvas, review: Review, layout: Layout, top: F64) -> F6
     }
   }
 
-  edges[edges.size - 1]
+  bottom = edges[edges.size - 1]
+  panel.draw_coverage(edit canvas, "As written", review.written, bottom + 18.0)
+  panel.draw_coverage(edit canvas, "Proposed", review.proposed, bottom + 40.0)
+  numbers.draw_tallies(edit canvas, bottom + 18.0)
+  panel.draw_summary(edit canvas, bottom + 68.0)
 }
 
 fn in_inches(review: Review, length: Length) -> F64 {
@@ -123,4 +129,31 @@ fn Panel.draw_nearest(self, edit canvas: Canvas, nearest: Nearest, y: F64) {
   x = @x(fit.finished(nearest.above))
   canvas.line("nearest", (x, y - 11.0), (x, y + 24.0))
   canvas.text("small strong bad", x + 5.0, y + note_height + 1.0, "{nearest.above} sts")
+}
+
+// A strip along the axis from the smallest body to the largest, with its gaps marked.
+fn Panel.draw_coverage(self, edit canvas: Canvas, label: Str, grading: Grading, y: F64) {
+  range = coverage.body_range(@review.part)
+  canvas.text("small quiet", @layout.left + 6.0, y, label)
+  canvas.bar("covered", @x(range.low), @x(range.high), y, 8.0)
+  for gap in grading.gaps { canvas.bar("gap", @x(gap.low), @x(gap.high), y, 16.0) }
+}
+
+// Returns where the last line is.
+fn Panel.draw_summary(self, edit canvas: Canvas, top: F64) -> F64 {
+  fabric = @review.part.fabric
+  var y = top - summary_height
+  for (label, class, sentence) in [
+    ("Uncovered bodies, as written", "summary", wording.gap_line(fabric, @review.written)),
+    ("Uncovered bodies, proposed", "summary", wording.gap_line(fabric, @review.proposed)),
+    ("Proposed counts", "summary strong changed", wording.count_line(@review.proposed)),
+  ] {
+    canvas.text("quiet", @layout.left + 6.0, y + summary_height, label)
+    for line in svg.wrap(sentence, 170) {
+      y += summary_height
+      canvas.text(class, @layout.left + 190.0, y, line)
+    }
+  }
+
+  y
 }

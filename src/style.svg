@@ -23,4 +23,6 @@ text.quiet { fill: #6d6a73; }
 .warning { fill: #b05e00; }
 .intended { stroke: #2b2a33; stroke-width: 1.2; }
 .nearest { stroke: #c62831; stroke-width: 1.5; stroke-dasharray: 3 2; }
+.covered { fill: #7fb896; }
+.gap { fill: #c62831; }
 </style>
