@@ -45,7 +45,8 @@ pub fn setup(part: Part) -> Text {
   }
 
   gauge = fabric.gauge.text().without_trailing_zeros()
-  "{gauge} sts per inch, multiple of {fabric.repeat}{edge}, {ease}"
+  repeat = inches(fabric, fit.finished(fabric.repeat))
+  "{gauge} sts per inch; multiple of {fabric.repeat}{edge}, so steps of {repeat} in; {ease}"
 }
 
 pub fn tally(fabric: Fabric, grading: Grading) -> Text {
@@ -91,7 +92,7 @@ pub fn notes(review: Review, at: Int) -> List<Text> {
   if not written.is_in_pattern {
     lines.push("{written.count} breaks the repeat.")
   } else if written.miss == 0 and proposed.miss == 0 and proposed.count != written.count {
-    lines.push("Changed to suit the other sizes.")
+    lines.push("{written.count} fits, but {proposed.count} suits the other sizes better.")
   }
 
   lines

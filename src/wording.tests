@@ -33,7 +33,7 @@ test "a size that's held up by a smaller one says so" {
 
 test "a good count that's changed says why" {
   review = reviewed(plain, [sized(30, 2, 6, 34), sized(34, 2, 6, 36), sized(38, 2, 6, 42)])
-  expect notes(review, 1) == ["Changed to suit the other sizes."]
+  expect notes(review, 1) == ["36 fits, but 38 suits the other sizes better."]
   expect tally(plain, review.written) == "3 of 3 fit, 2 uneven jumps, 1 gap (2.00 in)"
   expect gap_line(plain, review.written) == "34.00–36.00"
   expect count_line(review.proposed) == "34 (38, 42)"
@@ -41,6 +41,7 @@ test "a good count that's changed says why" {
 
 test "round numbers keep their zeros" {
   review = reviewed(Fabric { ..cables, gauge: 10 }, [sized(30, 0, 10, 354)])
-  expect setup(review.part) == "10 sts per inch, multiple of 8 + 2, 0 to 10 in of ease"
+  expect setup(review.part)
+    == "10 sts per inch; multiple of 8 + 2, so steps of 0.80 in; 0 to 10 in of ease"
   expect count_line(review.proposed) == "354"
 }
