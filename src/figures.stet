@@ -6,15 +6,15 @@ import ./svg { Canvas }
 import ./wording
 
 const body_width = 76.0
-const block_width = 310.0
+const block_width = 330.0
 pub const width = body_width + 2.0 * block_width
 
 // Places within a block.
 const count_end = 40.0
 const inches_end = 94.0
 const verdict_start = 108.0
-const jump_end = 224.0
-const bars_start = 232.0
+const jump_end = 244.0
+const bars_start = 252.0
 const bars_width = 58.0
 
 // All of a part's jump bars share a scale, from `least_jump` to `most_jump`.

@@ -11,7 +11,7 @@ text.quiet { fill: #6d6a73; }
 .rule { stroke: #2b2a33; }
 .grid { stroke: #e6e0d4; }
 .stripe { fill: #f7f3ea; }
-.band { fill: #b9dfc6; }
+.band { fill: #b9dfc6; stroke: #7fb896; stroke-width: 0.8; }
 .link { stroke: #98949c; stroke-width: 1.5; }
 .body { fill: #fffdf8; stroke: #55525c; stroke-width: 1.6; }
 .good { fill: #1d4a38; }
