@@ -109,3 +109,23 @@ test "uncovered bodies are marked on the axis, and listed with the proposed coun
   expect words(image, "small strong")[0] == "2 of 3 fit, 2 uneven jumps, 1 gap (2.80 in)"
   expect words(image, "small strong changed")[0] == "3 of 3 fit, 0 uneven jumps, no gaps"
 }
+
+test "values at the ends of their ranges stay inside the picture" {
+  section = """
+    repeat: {each("1", "1000")}
+    edge: {each("0", "1000")}
+    least ease: -50 50
+    most ease: -50 50
+    body: {each("0.001 1000", "1000 0.001")}
+    stitches: {each("1 1000000", "1000000 1")}
+    """
+  gauge = each("0.001", "100")
+  image =
+    chart_of("gauge: {gauge}\nsizes: S L\n[chest]\n{section}\n[arm]\n{section}\n[neck]\n{section}")
+  width = number(image, "width")
+  for line in image.lines() {
+    for attribute in ["x", "cx", "x1", "x2", "d"] {
+      if line.contains(" {attribute}=") { expect 0.0 < number(line, attribute) < width }
+    }
+  }
+}

@@ -24,6 +24,12 @@ expect_exit 0 "$PROGRAM" "$examples/harbor.txt" --text
 expect_text out 'Counts: 162 (178, 194, 210, 226, 242, 258, 274, 290, 306, 322, 338)'
 expect_text out 'No count fits: nearest 66 (13.20) and 72 (14.40).'
 
+expect_exit 0 "$PROGRAM" "$examples/harbor.txt" --out chart.svg
+python3 -c 'import xml.dom.minidom as dom; dom.parse("chart.svg")'
+
+# README.md shows this picture, so it has to be drawn again when the chart changes.
+cmp chart.svg "$examples/harbor.svg"
+
 # The pattern survives being named as the output, even by a link.
 cp "$examples/harbor.txt" pattern.txt
 ln -s pattern.txt link.txt
