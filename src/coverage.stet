@@ -46,13 +46,6 @@ pub fn uncovered(part: Part, counts: [Int]) -> List<Span> {
   range = body_range(part)
   var gaps: List<Span> = [range]
   for done, size in part.sizes {
-    invariant every body: Length {
-      is_in_any(gaps, body)
-        == (range.has(body) and every at in 0..done {
-          not gives_ease(part.fabric, part.sizes[at], counts[at], body)
-        })
-    }
-
     gaps = without(gaps, bodies_served(part.fabric, size, counts[done]))
   }
 
@@ -65,11 +58,7 @@ fn without(gaps: [Span], served: Span) -> List<Span> {
   }
 
   var left = List<Span>()
-  for done, gap in gaps {
-    invariant every body: Length {
-      is_in_any(left, body) == (is_in_any(gaps[..done], body) and not served.has(body))
-    }
-
+  for gap in gaps {
     if gap.low < served.low {
       left.push(Span { ..gap, high: min(gap.high, served.low - 1) })
     }

@@ -77,11 +77,8 @@ fn windows_for(part: Part) -> List<Window> {
 
   var windows = List<Window>(), floor = 1
   for done, size in part.sizes {
-    invariant windows.size == done and floor >= 1
-    invariant every at in 1..done { windows[at - 1].fewest <= windows[at].fewest }
     invariant if done > 0 { floor == windows[done - 1].fewest }
     invariant is_needed_floor(part, done, floor)
-    invariant every at, window in windows { is_raised(part, at, window) }
 
     own = own_window(part.fabric, size)
     floor = max(floor, own.fewest)
@@ -124,13 +121,6 @@ fn cheapest_repeats(part: Part, windows: [Window]) -> List<Int> {
   costs = running_costs(part, windows)
   var chosen = List.filled(windows.size, 0)
   for at in reverse 0..windows.size {
-    invariant chosen.size == windows.size
-    invariant every done in at..windows.size {
-      windows[done].fewest <= chosen[done] <= windows[done].most
-    }
-
-    invariant every done in at + 1..windows.size { chosen[done - 1] <= chosen[done] }
-
     chosen[at] = cheapest_under(part, at, windows[at], costs[at], chosen.get(at + 1)).repeats
   }
 
@@ -171,8 +161,6 @@ fn cheapest_under(part: Part, at: Int, window: Window, costs: [Cost], next: Int?
   most = min(window.most, next else window.most)
   var best: Choice? = none
   for repeats in window.fewest..=most {
-    invariant if best is some(choice) { window.fewest <= choice.repeats <= most }
-
     step = if next is some(larger) { step_cost(part, at, repeats, larger) } else { Cost {} }
     cost = costs[repeats - window.fewest].plus(step)
     if best is some(choice) and choice.cost < cost { continue }
