@@ -15,8 +15,8 @@
 ## Rules that must always hold
 1. Every count that I'm offered is a whole number of repeats plus my edge stitches.
 2. A proposed measurement never shrinks as the sizes go up.
-3. If a count fits a size's target band, I'm offered one that fits, unless that would break rule 2.
-   Even then, I'm never offered one that's too tight.
+3. If a count fits a size's target band, I'm offered one that fits, unless every such count would be
+   too tight for a smaller size. Even then, I'm never offered one that's too tight.
 4. I'm told that no count fits exactly when none does, and I'm shown the nearest on either side.
 5. A body is shown as uncovered exactly when no size gives it the ease that I asked for.
 6. Saving a chart never overwrites my pattern file.
