@@ -20,6 +20,13 @@ pub fn finished(count: Int) -> Length { count * one_stitch }
 pub fn count_of(fabric: Fabric, repeats: Int) -> Int { repeats * fabric.repeat + fabric.edge }
 
 pub fn is_in_pattern(fabric: Fabric, count: Int) -> Bool {
+  claim result == is_whole_repeats(fabric, count)
+  claim result == any repeats: Int { repeats >= 1 and count == stitches_in(fabric, repeats) }
+
+  prove if is_whole_repeats(fabric, count) {
+    count == stitches_in(fabric, (count - fabric.edge) / fabric.repeat)
+  }
+
   count > fabric.edge and (count - fabric.edge) % fabric.repeat == 0
 }
 
@@ -36,6 +43,10 @@ pub spec fn stitches_in(fabric: Fabric, repeats: Int) -> Int {
   repeats * fabric.repeat + fabric.edge
 }
 
+pub spec fn is_whole_repeats(fabric: Fabric, count: Int) -> Bool {
+  count - fabric.edge >= fabric.repeat and (count - fabric.edge) % fabric.repeat == 0
+}
+
 pub spec fn is_tight(fabric: Fabric, size: GarmentSize, count: Int) -> Bool {
   count * 1_000_000 < (size.body.units + size.least_ease.units) * fabric.gauge.units
 }
@@ -48,10 +59,18 @@ pub spec fn fits(fabric: Fabric, size: GarmentSize, count: Int) -> Bool {
   not is_tight(fabric, size, count) and not is_loose(fabric, size, count)
 }
 
+// How far a count is from the nearer end of the target band, or zero if it fits.
+pub spec fn distance(fabric: Fabric, size: GarmentSize, count: Int) -> Int {
+  lacking = (size.body.units + size.least_ease.units) * fabric.gauge.units - count * 1_000_000
+  excess = count * 1_000_000 - (size.body.units + size.most_ease.units) * fabric.gauge.units
+  max(lacking, 0) + max(excess, 0)
+}
+
 // How far a count is outside the target band: below zero if it's tight, and zero if it fits.
 pub fn miss(fabric: Fabric, size: GarmentSize, count: Int) -> Length {
   claim (result < 0) == is_tight(fabric, size, count)
   claim (result > 0) == is_loose(fabric, size, count)
+  claim max(result, -result) == distance(fabric, size, count)
 
   band = target_band(fabric, size)
   length = finished(count)
@@ -87,10 +106,6 @@ pub fn most_repeats(fabric: Fabric, size: GarmentSize) -> Int {
 // The counts on either side of a band that none fits. There's no `below` if one repeat is too
 // loose.
 pub data Nearest { below: Int?, above: Int }
-
-pub spec fn is_whole_repeats(fabric: Fabric, count: Int) -> Bool {
-  count - fabric.edge >= fabric.repeat and (count - fabric.edge) % fabric.repeat == 0
-}
 
 // Returns none if some count fits the size.
 pub fn nearest_if_none_fits(fabric: Fabric, size: GarmentSize) -> Nearest? {
