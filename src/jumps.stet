@@ -5,6 +5,30 @@ import ./pattern { Fabric, GarmentSize }
 // `intended` is the jump between the middles of the two target bands.
 pub data Jump { actual: Length, intended: Length, is_uneven: Bool }
 
+// Twice the growth from the middle of one target band to the middle of the other.
+spec fn twice_growth(fabric: Fabric, smaller: GarmentSize, larger: GarmentSize) -> Int {
+  bodies = larger.body.units - smaller.body.units
+  least_eases = larger.least_ease.units - smaller.least_ease.units
+  most_eases = larger.most_ease.units - smaller.most_ease.units
+  (2 * bodies + least_eases + most_eases) * fabric.gauge.units
+}
+
+// What a jump has to say when `larger` has this many stitches more than `smaller`.
+pub spec fn Jump.describes(
+  self,
+  fabric: Fabric,
+  smaller: GarmentSize,
+  larger: GarmentSize,
+  stitches: Int,
+) -> Bool {
+  growth = twice_growth(fabric, smaller, larger)
+  strays = max(stitches * 2_000_000 - growth, growth - stitches * 2_000_000)
+  strays_far = 3 * strays > max(growth, -growth) and strays > 1000 * fabric.gauge.units
+  @actual == stitches * 1_000_000
+    and @intended == growth / 2
+    and @is_uneven == (stitches < 0 or strays_far)
+}
+
 pub fn jump(
   fabric: Fabric,
   smaller: GarmentSize,
@@ -12,6 +36,7 @@ pub fn jump(
   larger: GarmentSize,
   to_count: Int,
 ) -> Jump {
+  claim result.describes(fabric, smaller, larger, to_count - from_count)
   claim if to_count < from_count { result.is_uneven }
 
   actual = fit.finished(to_count - from_count)
