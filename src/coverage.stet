@@ -27,6 +27,12 @@ spec fn is_in_any(spans: [Span], body: Int) -> Bool {
   any span in spans { span.low <= body <= span.high }
 }
 
+// Each span holds a body, and a body lies between it and the next, so no gap is counted twice.
+spec fn are_separate(spans: [Span]) -> Bool {
+  (every span in spans { span.low <= span.high })
+    and every at in 1..spans.size { spans[at - 1].high + 1 < spans[at].low }
+}
+
 spec fn gives_ease(fabric: Fabric, size: GarmentSize, count: Int, body: Int) -> Bool {
   size.least_ease.units * fabric.gauge.units
     <= count * 1_000_000 - body
@@ -36,6 +42,7 @@ spec fn gives_ease(fabric: Fabric, size: GarmentSize, count: Int, body: Int) -> 
 // The runs of bodies that no size serves, smallest first, if each size has its count in `counts`.
 pub fn uncovered(part: Part, counts: [Int]) -> List<Span> {
   require counts.size == part.sizes.size
+  claim are_separate(result)
   claim every body: Length {
     is_in_any(result, body)
       == (body_range(part).has(body) and every at in 0..counts.size {
@@ -53,12 +60,17 @@ pub fn uncovered(part: Part, counts: [Int]) -> List<Span> {
 }
 
 fn without(gaps: [Span], served: Span) -> List<Span> {
+  proved require are_separate(gaps) and served.low <= served.high
+  claim are_separate(result)
   claim every body: Length {
     is_in_any(result, body) == (is_in_any(gaps, body) and not served.has(body))
   }
 
   var left = List<Span>()
-  for gap in gaps {
+  for done, gap in gaps {
+    invariant are_separate(left)
+    invariant if left.size > 0 { done > 0 and left[left.size - 1].high <= gaps[done - 1].high }
+
     if gap.low < served.low {
       left.push(Span { ..gap, high: min(gap.high, served.low - 1) })
     }
