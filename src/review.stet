@@ -1,6 +1,6 @@
 // Everything that's shown about one part, for the designer's counts and for the proposed ones.
 import ./coverage
-import ./fit { Length, Nearest, Span }
+import ./fit { Length, Nearest, Span, distance, is_loose, is_tight, is_whole_repeats }
 import ./jumps { Jump }
 import ./pattern { Part }
 import ./proposal
@@ -12,11 +12,46 @@ pub data Graded { count: Int, miss: Length, is_in_pattern: Bool, jump: Jump? }
 pub data Grading { sizes: List<Graded>, gaps: List<Span> }
 
 // A size has an entry in `nearest` that isn't none if no count fits it.
-pub data Review { part: Part, written: Grading, proposed: Grading, nearest: List<Nearest?> }
+pub type Review {
+  pub readonly part: Part,
+  pub readonly written: Grading,
+  pub readonly proposed: Grading,
+  pub readonly nearest: List<Nearest?>,
+}
+  claim @written.describes(@part) and @proposed.describes(@part)
+  claim every at, size in @part.sizes { @written.sizes[at].count == size.stitches }
+  claim @nearest.size == @part.sizes.size
+  claim every at, size in @part.sizes {
+    @nearest[at] == fit.nearest_if_none_fits(@part.fabric, size)
+  }
+
+// Each row's verdicts are those of its own size and count, and its jump is from the row before.
+spec fn Grading.describes(self, part: Part) -> Bool {
+  @sizes.size == part.sizes.size and every at, graded in @sizes {
+    size = part.sizes[at]
+    (graded.miss < 0) == is_tight(part.fabric, size, graded.count)
+      and (graded.miss > 0) == is_loose(part.fabric, size, graded.count)
+      and max(graded.miss, -graded.miss) == distance(part.fabric, size, graded.count)
+      and graded.is_in_pattern == is_whole_repeats(part.fabric, graded.count)
+      and if graded.jump is some(jump) {
+        at > 0
+          and jump.describes(
+            part.fabric,
+            part.sizes[at - 1],
+            size,
+            graded.count - @sizes[at - 1].count,
+          )
+      } else {
+        at == 0
+      }
+  }
+}
 
 pub fn Review.new(part: Part) -> Review {
+  claim result.part == part
   claim result.proposed.sizes.map(size => size.count) == proposal.propose(part)
-  claim result.nearest == part.sizes.map(size => fit.nearest_if_none_fits(part.fabric, size))
+  claim result.written.gaps == coverage.uncovered(part, part.sizes.map(size => Int(size.stitches)))
+  claim result.proposed.gaps == coverage.uncovered(part, proposal.propose(part))
 
   Review {
     part,
@@ -29,6 +64,7 @@ pub fn Review.new(part: Part) -> Review {
 fn grade(part: Part, counts: [Int]) -> Grading {
   require counts.size == part.sizes.size
   claim result.sizes.map(size => size.count) == counts
+  claim result.describes(part)
   claim result.gaps == coverage.uncovered(part, counts)
 
   Grading {
