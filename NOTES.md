@@ -6,6 +6,10 @@
 - **Which gives way, the target band or the order of sizes?** If a larger size's band lies wholly
   below a smaller size's, both can't be met. The order wins, and the larger size is left roomy and
   marked, since a roomy sweater can be worn and a tight one can't.
+- **May a size that could fit be made to miss, to bring a smaller size nearer its band?** Here, no.
+  Say that a smaller size falls between 84 and 94 stitches, nearer 94, and only 84 fits the next.
+  Both get 84, though 94 for both would miss by less in all. The aim is for each size to fit, and no
+  count could do that for the smaller one.
 - **What is an uneven jump?** Here, one that shrinks, or that differs from the jump between the
   middles of the two target bands by more than a third of that jump and by more than half an inch.
 - **What is an uncovered body size?** Here, a measurement between the smallest and the largest body
@@ -15,8 +19,10 @@
 ## Rules that must always hold
 1. Every count that I'm offered is a whole number of repeats plus my edge stitches.
 2. A proposed measurement never shrinks as the sizes go up.
-3. If a count fits a size's target band, I'm offered one that fits, unless every such count would be
-   too tight for a smaller size. Even then, I'm never offered one that's too tight.
+3. A size's *candidates* are the counts that fit its target band, or if none does, the nearest on
+   either side. I'm offered one of them, unless they're all below a smaller size's least candidate.
+   Then I'm offered the highest of the smaller sizes' least candidates. So a size that some count
+   fits is never too tight, and is only loose if every such count is too tight for a smaller size.
 4. I'm told that no count fits exactly when none does, and I'm shown the nearest on either side.
 5. A body is shown as uncovered exactly when no size gives it the ease that I asked for.
 6. Saving a chart never overwrites my pattern file.
@@ -26,9 +32,10 @@
   rounded.
 - A count has at least one repeat. If even one repeat is too loose, there's no nearest count on the
   tight side, and the chart says so.
-- Among the counts that keep the rules, the proposal has, in this order: the least distance outside
-  the bands, the fewest uneven jumps, the least room for bodies to fall between neighboring sizes,
-  the fewest changes to the designer's counts, and the least distance from the bands' middles. So a
-  count that fits may still be changed. A tie goes to the roomier count.
+- Among the counts that keep rules 1 to 3, the proposal has, in this order: the least total distance
+  outside the bands, the fewest uneven jumps, the least room for bodies to fall between neighboring
+  sizes, the fewest changes to the designer's counts, and the least distance from the bands'
+  middles. So a count that fits may still be changed. A tie goes to the roomier count, starting from
+  the largest size.
 - A size that no count fits is still given one: the nearer of the two, unless the order of sizes
   needs another.

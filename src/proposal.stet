@@ -3,8 +3,10 @@
 // Each size gets a window of acceptable numbers of repeats, and the windows alone keep the rules.
 // A search then finds the cheapest way up through them. Its costs only decide among acceptable
 // counts, so they can be changed freely.
+part proofs/proposal
+
 import ./coverage
-import ./fit { Length, fits, is_tight, is_whole_repeats, stitches_in }
+import ./fit { Length, fits, is_loose, is_tight, is_whole_repeats, stitches_in }
 import ./jumps
 import ./pattern { Fabric, GarmentSize, Part }
 
@@ -32,24 +34,67 @@ fn Cost.plus(self, other: Cost) -> Cost {
   }
 }
 
-pub fn propose(part: Part) -> List<Int> {
-  claim result.size == part.sizes.size
-  claim every count in result { is_whole_repeats(part.fabric, count) }
-  claim every at in 1..result.size { result[at - 1] <= result[at] }
+// A size's candidates are the counts that fit it, or if none does, the nearest on either side. A
+// tight count is one of them only if the next count up is loose, and the other way around.
+spec fn is_below_candidates(fabric: Fabric, size: GarmentSize, count: Int) -> Bool {
+  is_tight(fabric, size, count) and not is_loose(fabric, size, count + fabric.repeat)
+}
 
-  // If some count fits a size, the proposed one is never too tight. It fits too, unless every count
-  // that does would be too tight for a smaller size.
-  claim every at in 0..result.size {
-    every repeats: Int {
-      count = stitches_in(part.fabric, repeats)
-      if repeats >= 1 and fits(part.fabric, part.sizes[at], count) {
-        not is_tight(part.fabric, part.sizes[at], result[at])
-          and if is_big_enough(part, at, count) { fits(part.fabric, part.sizes[at], result[at]) }
-      }
+spec fn is_above_candidates(fabric: Fabric, size: GarmentSize, count: Int) -> Bool {
+  fewer = count - fabric.repeat
+  is_loose(fabric, size, count) and fewer > fabric.edge and not is_tight(fabric, size, fewer)
+}
+
+spec fn is_below_a_smaller_size(part: Part, before: Int, count: Int) -> Bool {
+  any at, size in part.sizes {
+    at < before and is_below_candidates(part.fabric, size, count)
+  }
+}
+
+// Rule 3 of NOTES.md, for one size's count.
+spec fn is_allowed(part: Part, at: Int, count: Int) -> Bool {
+  size = part.sizes.get(at) else return false
+  not is_below_candidates(part.fabric, size, count)
+    and not is_below_a_smaller_size(part, at, count)
+    and if is_above_candidates(part.fabric, size, count) {
+      is_below_a_smaller_size(part, at, count - part.fabric.repeat)
     }
+}
+
+// Rules 1 to 3 of NOTES.md.
+spec fn keeps_rules(part: Part, counts: [Int]) -> Bool {
+  counts.size == part.sizes.size
+    and (every count in counts { is_whole_repeats(part.fabric, count) })
+    and (every at in 1..counts.size { counts[at - 1] <= counts[at] })
+    and every at, count in counts { is_allowed(part, at, count) }
+}
+
+pub fn propose(part: Part) -> List<Int> {
+  claim keeps_rules(part, result)
+
+  claim every at, count in result { fits_if_it_can(part, at, count) } by {
+    allowed_fits_if_it_can(part, at, count)
   }
 
-  cheapest_repeats(part, windows_for(part)).map(repeats => fit.count_of(part.fabric, repeats))
+  windows = windows_for(part)
+  chosen = cheapest_repeats(part, windows)
+  counts = chosen.map(repeats => fit.count_of(part.fabric, repeats))
+  proof windows_keep_rules(part, windows, chosen, counts)
+  counts
+}
+
+// What the wearer can rely on, however candidates are defined. If some count fits a size, the
+// proposed one is never too tight. It fits too, unless every count that does would be too tight for
+// a smaller size.
+spec fn fits_if_it_can(part: Part, at: Int, proposed: Int) -> Bool {
+  size = part.sizes.get(at) else return false
+  every repeats: Int {
+    count = stitches_in(part.fabric, repeats)
+    if repeats >= 1 and fits(part.fabric, size, count) {
+      not is_tight(part.fabric, size, proposed)
+        and if is_big_enough(part, at, count) { fits(part.fabric, size, proposed) }
+    }
+  }
 }
 
 spec fn is_big_enough(part: Part, before: Int, count: Int) -> Bool {
@@ -58,8 +103,10 @@ spec fn is_big_enough(part: Part, before: Int, count: Int) -> Bool {
   }
 }
 
-// The repeats that fit a size, or if none do, the nearest on either side.
+// A size's candidates.
 fn own_window(fabric: Fabric, size: GarmentSize) -> Window {
+  claim holds_candidates(fabric, size, result)
+
   fewest = fit.fewest_repeats(fabric, size)
   most = fit.most_repeats(fabric, size)
   if fewest <= most {
@@ -73,41 +120,21 @@ fn own_window(fabric: Fabric, size: GarmentSize) -> Window {
 fn windows_for(part: Part) -> List<Window> {
   claim result.size == part.sizes.size
   claim every at in 1..result.size { result[at - 1].fewest <= result[at].fewest }
-  claim every at, window in result { is_raised(part, at, window) }
+  claim every at, window in result { is_window_of(part, at, window) }
 
   var windows = List<Window>(), floor = 1
   for done, size in part.sizes {
     invariant if done > 0 { floor == windows[done - 1].fewest }
-    invariant is_needed_floor(part, done, floor)
+    invariant is_floor(part, done, floor)
+    invariant every at, window in windows { is_window_of(part, at, window) }
 
     own = own_window(part.fabric, size)
+    proof raising_is_right(part, done, floor, own)
     floor = max(floor, own.fewest)
     windows.push(Window { fewest: floor, most: max(floor, own.most) })
   }
 
   windows
-}
-
-// Any fewer repeats than `floor` would be too tight for one of the sizes before this one.
-spec fn is_needed_floor(part: Part, before: Int, floor: Int) -> Bool {
-  every repeats: Int {
-    if 1 <= repeats < floor {
-      not is_big_enough(part, before, stitches_in(part.fabric, repeats))
-    }
-  }
-}
-
-spec fn is_raised(part: Part, at: Int, window: Window) -> Bool {
-  size = part.sizes.get(at) else return false
-  fewest = stitches_in(part.fabric, window.fewest)
-  most = stitches_in(part.fabric, window.most)
-  every repeats: Int {
-    count = stitches_in(part.fabric, repeats)
-    if repeats >= 1 and fits(part.fabric, size, count) {
-      not is_tight(part.fabric, size, fewest)
-        and if is_big_enough(part, at, count) { fits(part.fabric, size, most) }
-    }
-  }
 }
 
 // Picks the largest size's repeats first, and then each smaller size's to suit the one above it.

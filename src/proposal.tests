@@ -40,6 +40,20 @@ test "a size that can fit does, even if missing would bring a smaller size neare
   expect proposed(fabric, [sized(10, -2, -1), sized(15, 3, 3), sized(9, 4, 9)]) == [7, 16, 16]
 }
 
+test "a smaller size takes its tight candidate, if that lets a larger size fit" {
+  // 94 and 94 would be 1.25 inches outside the bands in place of 2, but the larger wouldn't fit.
+  fabric = Fabric { gauge: 4, repeat: 10, edge: 4 }
+  expect proposed(fabric, [sized(19.75, 3.25, 3.25), sized(20.25, -0.5, 2.5)]) == [84, 84]
+}
+
+test "a size is never taken below its candidates, however many larger sizes that would help" {
+  expect proposed(plain, [sized(40.5, 0, 0), sized(30.5, 0, 0), sized(30.5, 0, 0)]) == [40, 40, 40]
+}
+
+test "a size is never taken above its candidates, however many smaller sizes that would help" {
+  expect proposed(plain, [sized(10.9, 0, 0), sized(10.9, 0, 0), sized(9.9, 0, 0)]) == [10, 10, 10]
+}
+
 // The model works in whole stitches, at four to the inch, and tries every run of counts.
 type Small = Int where 0 <= it <= 7
 type SmallRepeat = Int where 2 <= it <= 5
@@ -67,19 +81,31 @@ fn model_cost(sizes: [ModelSize], counts: [Int]) -> (Int, Int, Int, Int, Int) {
   (outside, uneven, between, changed, off_center)
 }
 
-// Every run that never shrinks, in which each size has a count that fits, or one beside its band if
-// none does, or else the least that a smaller size needs.
+// The counts that fit a size, or if none does, the nearest on either side.
+fn model_candidates(size: ModelSize, counts: [Int]) -> List<Int> {
+  fitting = counts.filter(count => size.low <= count <= size.high)
+  if not fitting.is_empty() { return fitting }
+  below = counts.filter(count => count < size.low)
+  above = counts.filter(count => count > size.high)
+  below.last_items(1) + above[..1]
+}
+
+// Rule 3 of NOTES.md, for one size's count.
+fn model_allows(sizes: [ModelSize], counts: [Int], at: Int, count: Int) -> Bool {
+  candidates = model_candidates(sizes[at], counts)
+  needed = sizes[..at].map(smaller => model_candidates(smaller, counts)[0]).max() else 0
+  if candidates.all(candidate => candidate < needed) {
+    count == needed
+  } else {
+    candidates.has(count)
+  }
+}
+
+// Every run of these counts that keeps rules 2 and 3.
 fn model_runs(sizes: [ModelSize], counts: [Int]) -> List<List<Int>> {
-  var runs: List<List<Int>> = [[]], needed = 0
-  for size in sizes {
-    least = counts.first_where(count => size.low <= count <= size.high)
-      else counts.last_where(count => count < size.low)
-      else counts[0]
-    most = counts.last_where(count => size.low <= count <= size.high)
-      else counts.first_where(count => count > size.high)
-      else panic("the counts go past every band")
-    needed = max(needed, least)
-    allowed = counts.filter(count => least <= count <= max(most, needed))
+  var runs: List<List<Int>> = [[]]
+  for at in 0..sizes.size {
+    allowed = counts.filter(count => model_allows(sizes, counts, at, count))
     var longer = List<List<Int>>()
     for run in runs {
       for count in allowed {
@@ -93,29 +119,60 @@ fn model_runs(sizes: [ModelSize], counts: [Int]) -> List<List<Int>> {
   runs
 }
 
-test "no run of counts is better than the proposed one" (
+// A tie goes to the roomier count, starting from the largest size.
+fn model_proposal(sizes: [ModelSize], repeat: Int, edge: Int) -> List<Int> {
+  highest = sizes.map(size => size.high).max() else panic("there's a size")
+  counts = List.filled_by(highest / repeat + 1, repeats => (repeats + 1) * repeat + edge)
+  model_runs(sizes, counts)
+      .min_by(run => (model_cost(sizes, run), run.reversed().map(count => -count)))
+    else panic("some run keeps the rules")
+}
+
+fn real_proposal(model: [ModelSize], repeat: pattern.Repeat, edge: pattern.Edge) -> List<Int> {
+  sizes = model.map(
+    size => sized(
+      quarters(size.body),
+      quarters(size.low - size.body),
+      quarters(size.high - size.body),
+      size.stitches,
+    )
+  )
+  proposed(Fabric { gauge: 4, repeat, edge }, sizes)
+}
+
+test "the proposal is the best run of counts that keeps the rules" (
   drawn: FewSizes,
   repeat: SmallRepeat,
   edge: Small,
   is_rising: Bool,
 ) {
-  var model = List<ModelSize>(), sizes = List<GarmentSize>()
+  var model = List<ModelSize>()
   for at, each in drawn {
     body = 8 + each.body + if is_rising { 4 * at } else { 0 }
-    least = each.least_ease - 3
-    most = least + each.band_width
-    stitches = body + each.stitches
-    model.push(ModelSize { body, low: body + least, high: body + most, stitches })
-    sizes.push(sized(quarters(body), quarters(least), quarters(most), stitches))
+    low = body + each.least_ease - 3
+    model.push(ModelSize { body, low, high: low + each.band_width, stitches: body + each.stitches })
   }
 
-  highest = model.map(size => size.high).max() else panic("there's a size")
-  counts = List.filled_by(highest / repeat + 1, repeats => (repeats + 1) * repeat + edge)
-  runs = model_runs(model, counts)
-  answer = proposed(Fabric { gauge: 4, repeat, edge }, sizes)
-  expect runs.has(answer)
-  cost = model_cost(model, answer)
-  expect runs.all(run => cost <= model_cost(model, run))
+  expect real_proposal(model, repeat, edge) == model_proposal(model, repeat, edge)
+}
+
+// Generated sizes seldom have narrow bands that fall, which is where rule 3 matters.
+test "the proposal is the best run for every three bands across three repeats" {
+  var choices = List<ModelSize>()
+  for low in 4..=13 {
+    for width in [0, 4] {
+      choices.push(ModelSize { body: 8, low, high: low + width, stitches: 9 })
+    }
+  }
+
+  for small in choices {
+    for medium in choices {
+      for large in choices {
+        model = [small, medium, large]
+        expect (model, real_proposal(model, 4, 1)) == (model, model_proposal(model, 4, 1))
+      }
+    }
+  }
 }
 
 fn quarters(count: Int) -> pattern.Inches { pattern.Inches.units(250 * count) }
