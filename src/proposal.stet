@@ -6,7 +6,7 @@
 part proofs/proposal
 
 import ./coverage
-import ./fit { Length, fits, is_loose, is_tight, is_whole_repeats, stitches_in }
+import ./fit { Length, distance, fits, is_loose, is_tight, is_whole_repeats, stitches_in }
 import ./jumps
 import ./pattern { Fabric, GarmentSize, Part }
 
@@ -69,17 +69,36 @@ spec fn keeps_rules(part: Part, counts: [Int]) -> Bool {
     and every at, count in counts { is_allowed(part, at, count) }
 }
 
+// How far the smallest `sizes` sizes are outside their bands, in all.
+spec fn total_distance(part: Part, counts: [Int], sizes: Int) -> Int {
+  if sizes <= 0 { return 0 }
+  size = part.sizes.get(sizes - 1) else return 0
+  count = counts.get(sizes - 1) else return 0
+  total_distance(part, counts, sizes - 1) + distance(part.fabric, size, count)
+}
+
+spec fn is_nearest_run(part: Part, counts: [Int]) -> Bool {
+  every others: List<Int> {
+    if keeps_rules(part, others) {
+      total_distance(part, counts, counts.size) <= total_distance(part, others, others.size)
+    }
+  }
+}
+
 pub fn propose(part: Part) -> List<Int> {
   claim keeps_rules(part, result)
+  claim is_nearest_run(part, result)
 
   claim every at, count in result { fits_if_it_can(part, at, count) } by {
     allowed_fits_if_it_can(part, at, count)
   }
 
   windows = windows_for(part)
-  chosen = cheapest_repeats(part, windows)
+  costs = running_costs(part, windows)
+  chosen = cheapest_repeats(part, windows, costs)
   counts = chosen.map(repeats => fit.count_of(part.fabric, repeats))
   proof windows_keep_rules(part, windows, chosen, counts)
+  proof search_finds_nearest(part, windows, costs, chosen, counts)
   counts
 }
 
@@ -138,16 +157,20 @@ fn windows_for(part: Part) -> List<Window> {
 }
 
 // Picks the largest size's repeats first, and then each smaller size's to suit the one above it.
-fn cheapest_repeats(part: Part, windows: [Window]) -> List<Int> {
-  proved require windows.size == part.sizes.size
+fn cheapest_repeats(part: Part, windows: [Window], costs: [List<Cost>]) -> List<Int> {
+  proved require costs.size == windows.size == part.sizes.size
   proved require every at in 1..windows.size { windows[at - 1].fewest <= windows[at].fewest }
   claim result.size == windows.size
   claim every at, window in windows { window.fewest <= result[at] <= window.most }
   claim every at in 1..result.size { result[at - 1] <= result[at] }
+  claim every at, window in windows { is_least(window, costs[at], result.get(at + 1), result[at]) }
 
-  costs = running_costs(part, windows)
   var chosen = List.filled(windows.size, 0)
   for at in reverse 0..windows.size {
+    invariant every done in at..windows.size {
+      is_least(windows[done], costs[done], chosen.get(done + 1), chosen[done])
+    }
+
     chosen[at] = cheapest_under(part, at, windows[at], costs[at], chosen.get(at + 1)).repeats
   }
 
@@ -157,10 +180,20 @@ fn cheapest_repeats(part: Part, windows: [Window]) -> List<Int> {
 // For each size, and each number of repeats in its window, the least that this size and all the
 // smaller ones can cost together.
 fn running_costs(part: Part, windows: [Window]) -> List<List<Cost>> {
+  proved require windows.size == part.sizes.size
+  claim is_table(part, windows, result, windows.size)
+
   var costs = List<List<Cost>>()
   for at, window in windows {
+    invariant is_table(part, windows, costs, at)
+
     var row = List<Cost>()
-    for repeats in window.fewest..=window.most {
+    for repeats in window.fewest..window.most + 1 {
+      invariant row.size == repeats - window.fewest
+      invariant every done in window.fewest..repeats {
+        is_entry(part, windows, costs, at, done, outside(window, row, done))
+      }
+
       smaller = if at == 0 {
         Cost {}
       } else {
@@ -184,10 +217,21 @@ fn cheapest_under(part: Part, at: Int, window: Window, costs: [Cost], next: Int?
   require if next is some(limit) { window.fewest <= limit }
   claim window.fewest <= result.repeats <= window.most
   claim if next is some(limit) { result.repeats <= limit }
+  claim is_least(window, costs, next, result.repeats)
+  claim result.cost.outside_bands == outside(window, costs, result.repeats)
 
   most = min(window.most, next else window.most)
   var best: Choice? = none
-  for repeats in window.fewest..=most {
+  for repeats in window.fewest..most + 1 {
+    invariant (best is none) == (repeats == window.fewest)
+    invariant if best is some(choice) {
+      window.fewest <= choice.repeats < repeats
+        and choice.cost.outside_bands == outside(window, costs, choice.repeats)
+        and every tried in window.fewest..repeats {
+          choice.cost.outside_bands <= outside(window, costs, tried)
+        }
+    }
+
     step = if next is some(larger) { step_cost(part, at, repeats, larger) } else { Cost {} }
     cost = costs[repeats - window.fewest].plus(step)
     if best is some(choice) and choice.cost < cost { continue }

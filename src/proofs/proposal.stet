@@ -67,3 +67,131 @@ proof fn allowed_fits_if_it_can(part: Part, at: Int, count: Int) {
   require is_allowed(part, at, count), is_whole_repeats(part.fabric, count)
   claim fits_if_it_can(part, at, count)
 }
+
+// The distance that a row of the search's table has for this many repeats.
+spec fn outside(window: Window, row: [Cost], repeats: Int) -> Int {
+  cost = row.get(repeats - window.fewest) else return 0
+  cost.outside_bands
+}
+
+// Of the repeats in the window that are no more than `next`, `chosen` has the least distance.
+spec fn is_least(window: Window, row: [Cost], next: Int?, chosen: Int) -> Bool {
+  window.fewest <= chosen <= window.most
+    and chosen <= (next else chosen)
+    and every other in window.fewest..window.most + 1 {
+      if other <= (next else other) { outside(window, row, chosen) <= outside(window, row, other) }
+    }
+}
+
+// An entry is its own size's distance, plus the least entry that it can follow in the row before.
+spec fn is_entry(
+  part: Part,
+  windows: [Window],
+  costs: [List<Cost>],
+  at: Int,
+  repeats: Int,
+  entry: Int,
+) -> Bool {
+  size = part.sizes.get(at) else return false
+  own = distance(part.fabric, size, stitches_in(part.fabric, repeats))
+  if at == 0 { return entry == own }
+  window = windows.get(at - 1) else return false
+  row = costs.get(at - 1) else return false
+  any smaller: Int {
+    is_least(window, row, repeats, smaller) and entry == own + outside(window, row, smaller)
+  }
+}
+
+spec fn is_table(part: Part, windows: [Window], costs: [List<Cost>], rows: Int) -> Bool {
+  costs.size == rows and rows <= windows.size and every at in 0..rows {
+    every repeats in windows[at].fewest..windows[at].most + 1 {
+      is_entry(part, windows, costs, at, repeats, outside(windows[at], costs[at], repeats))
+    }
+  }
+}
+
+spec fn repeats_in(fabric: Fabric, count: Int) -> Int { (count - fabric.edge) / fabric.repeat }
+
+// No run that keeps the rules is nearer the bands than the table says, up to any size.
+proof fn table_is_a_bound(
+  part: Part,
+  windows: [Window],
+  costs: [List<Cost>],
+  others: [Int],
+  at: Int,
+) {
+  require windows.size == part.sizes.size, 0 <= at < windows.size
+  require every index, window in windows { is_window_of(part, index, window) }
+  require is_table(part, windows, costs, windows.size), keeps_rules(part, others)
+
+  spec repeats = repeats_in(part.fabric, others[at])
+  claim windows[at].fewest <= repeats <= windows[at].most
+  claim outside(windows[at], costs[at], repeats) <= total_distance(part, others, at + 1)
+
+  decreases at
+
+  prove repeats >= 1 and others[at] == stitches_in(part.fabric, repeats)
+  prove is_window_of(part, at, windows[at]) and is_allowed(part, at, others[at])
+  prove windows[at].fewest <= repeats <= windows[at].most
+  prove is_entry(part, windows, costs, at, repeats, outside(windows[at], costs[at], repeats))
+  if at > 0 {
+    table_is_a_bound(part, windows, costs, others, at - 1)
+    prove repeats_in(part.fabric, others[at - 1]) <= repeats
+  }
+}
+
+// The chosen run is just as near as the table says, up to any size.
+proof fn table_is_met(
+  part: Part,
+  windows: [Window],
+  costs: [List<Cost>],
+  chosen: [Int],
+  counts: [Int],
+  at: Int,
+) {
+  require windows.size == chosen.size == counts.size == part.sizes.size, 0 <= at < windows.size
+  require is_table(part, windows, costs, windows.size)
+  require every index, window in windows {
+    is_least(window, costs[index], chosen.get(index + 1), chosen[index])
+  }
+
+  require every index, count in counts { count == stitches_in(part.fabric, chosen[index]) }
+  claim outside(windows[at], costs[at], chosen[at]) == total_distance(part, counts, at + 1)
+  decreases at
+
+  prove is_entry(part, windows, costs, at, chosen[at], outside(windows[at], costs[at], chosen[at]))
+
+  if at > 0 {
+    table_is_met(part, windows, costs, chosen, counts, at - 1)
+    prove is_least(windows[at - 1], costs[at - 1], chosen[at], chosen[at - 1])
+  }
+}
+
+proof fn search_finds_nearest(
+  part: Part,
+  windows: [Window],
+  costs: [List<Cost>],
+  chosen: [Int],
+  counts: [Int],
+) {
+  require windows.size == chosen.size == counts.size == part.sizes.size
+  require every at, window in windows { is_window_of(part, at, window) }
+  require is_table(part, windows, costs, windows.size)
+  require every at, window in windows {
+    is_least(window, costs[at], chosen.get(at + 1), chosen[at])
+  }
+
+  require every at, count in counts { count == stitches_in(part.fabric, chosen[at]) }
+  claim is_nearest_run(part, counts)
+
+  spec last = windows.size - 1
+  table_is_met(part, windows, costs, chosen, counts, last)
+  prove is_least(windows[last], costs[last], none, chosen[last])
+  prove every others: List<Int> {
+    if keeps_rules(part, others) {
+      total_distance(part, counts, counts.size) <= total_distance(part, others, others.size)
+    }
+  } by {
+    table_is_a_bound(part, windows, costs, others, last)
+  }
+}
