@@ -93,6 +93,10 @@ pub fn propose(part: Part) -> List<Int> {
     allowed_fits_if_it_can(part, at, count)
   }
 
+  claim every at in 0..result.size { is_as_near_as_order_allows(part, result, at) } by {
+    nearest_run_has_nearest_counts(part, result, at)
+  }
+
   windows = windows_for(part)
   costs = running_costs(part, windows)
   chosen = cheapest_repeats(part, windows, costs)
@@ -119,6 +123,19 @@ spec fn fits_if_it_can(part: Part, at: Int, proposed: Int) -> Bool {
 spec fn is_big_enough(part: Part, before: Int, count: Int) -> Bool {
   every at, size in part.sizes {
     if at < before { not is_tight(part.fabric, size, count) }
+  }
+}
+
+// Any count that's nearer this size's band would be out of order with a neighbor's. So a size that
+// no count fits has the nearer of the two, unless the order of sizes needs another.
+spec fn is_as_near_as_order_allows(part: Part, counts: [Int], at: Int) -> Bool {
+  size = part.sizes.get(at) else return false
+  proposed = counts.get(at) else return false
+  every count: Int {
+    if is_whole_repeats(part.fabric, count)
+        and distance(part.fabric, size, count) < distance(part.fabric, size, proposed) {
+      count < (counts.get(at - 1) else count) or count > (counts.get(at + 1) else count)
+    }
   }
 }
 

@@ -195,3 +195,63 @@ proof fn search_finds_nearest(
     table_is_a_bound(part, windows, costs, others, last)
   }
 }
+
+proof fn total_follows_one_change(part: Part, counts: [Int], at: Int, count: Int, sizes: Int) {
+  require 0 <= at < counts.size, sizes <= counts.size == part.sizes.size
+
+  spec change =
+    distance(part.fabric, part.sizes[at], count) - distance(part.fabric, part.sizes[at], counts[at])
+  claim total_distance(part, counts.with_item_at(at, count), sizes)
+    == total_distance(part, counts, sizes) + if at < sizes { change } else { 0 }
+
+  decreases sizes
+
+  if sizes > 0 { total_follows_one_change(part, counts, at, count, sizes - 1) }
+}
+
+proof fn one_repeat_apart(fabric: Fabric, fewer: Int, more: Int) {
+  require is_whole_repeats(fabric, fewer), is_whole_repeats(fabric, more), fewer < more
+  claim fewer + fabric.repeat <= more
+  claim is_whole_repeats(fabric, fewer + fabric.repeat)
+    and is_whole_repeats(fabric, more - fabric.repeat)
+}
+
+// If a nearer count were in order, one repeat toward it would keep the rules, and be nearer too.
+proof fn a_step_is_nearer(part: Part, counts: [Int], at: Int, count: Int) {
+  require keeps_rules(part, counts), 0 <= at < counts.size, is_whole_repeats(part.fabric, count)
+  require (counts.get(at - 1) else count) <= count <= (counts.get(at + 1) else count)
+
+  spec size = part.sizes[at]
+
+  require distance(part.fabric, size, count) < distance(part.fabric, size, counts[at])
+
+  spec step = counts[at] + if count < counts[at] { -part.fabric.repeat } else { part.fabric.repeat }
+  claim keeps_rules(part, counts.with_item_at(at, step))
+  claim total_distance(part, counts.with_item_at(at, step), counts.size)
+    < total_distance(part, counts, counts.size)
+
+  one_repeat_apart(part.fabric, min(count, counts[at]), max(count, counts[at]))
+  total_follows_one_change(part, counts, at, step, counts.size)
+  prove distance(part.fabric, size, step) < distance(part.fabric, size, counts[at])
+  prove is_allowed(part, at, counts[at])
+  prove if at > 0 { is_allowed(part, at - 1, counts[at - 1]) }
+  prove not is_below_a_smaller_size(part, at, step)
+  prove is_allowed(part, at, step)
+}
+
+proof fn nearest_run_has_nearest_counts(part: Part, counts: [Int], at: Int) {
+  require keeps_rules(part, counts), is_nearest_run(part, counts), 0 <= at < counts.size
+  claim is_as_near_as_order_allows(part, counts, at)
+
+  spec size = part.sizes[at]
+  prove every count: Int {
+    if is_whole_repeats(part.fabric, count)
+        and (counts.get(at - 1) else count) <= count <= (counts.get(at + 1) else count) {
+      distance(part.fabric, size, count) >= distance(part.fabric, size, counts[at])
+    }
+  } by {
+    if distance(part.fabric, size, count) < distance(part.fabric, size, counts[at]) {
+      a_step_is_nearer(part, counts, at, count)
+    }
+  }
+}
