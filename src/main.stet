@@ -19,6 +19,9 @@ Options is cli.Cli { pattern as "PATTERN", out as "-o --out FILE" }
 
 type Failure = bad_pattern(Text) | read_failed(Text) | would_overwrite | write_failed(Text)
 
+// Nothing is written anywhere else, so the claims of `run` cover every save.
+claim never uses files except [files.read, run]
+
 fn load(file: cli.File) -> pattern.Pattern {
   bytes = io.reader(file.path()).read_all() catch e { fail Failure.read_failed("{e}") }
   name = file.text()
@@ -30,6 +33,14 @@ fn load(file: cli.File) -> pattern.Pattern {
 }
 
 fn run(options: Options) {
+  // A file is saved only once the system has said that it isn't the pattern.
+  claim never uses files except [files.read, io.save_or_print]
+  claim before io.save_or_print(to, _) {
+    if to is some(target) {
+      last io.is_same_file(options.pattern.path(), target) returned false
+    }
+  }
+
   sweater = load(options.pattern)
   out = options.out?.path()
   is_input = (out is some(target) and io.is_same_file(options.pattern.path(), target)) catch e {

@@ -40,6 +40,14 @@ test "the pattern file is never overwritten" with scenarios {
   })
 }
 
+test "nothing is saved if the output can't be told from the pattern" with scenarios {
+  with_tool(() => {
+    expect run_command("small.txt -o small.txt/chart")
+      == refusal(3, `"small.txt/chart": it isn't a folder`)
+    expect read_file("small.txt") == small_file
+  })
+}
+
 test "a mistake in the pattern is reported, and leaves the last output alone" with scenarios {
   with_tool(() => {
     write_file("saved", "earlier")

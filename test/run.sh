@@ -34,10 +34,15 @@ cmp chart.svg "$examples/harbor.svg"
 cp "$examples/harbor.txt" pattern.txt
 ln -s pattern.txt link.txt
 expect_exit 2 "$PROGRAM" pattern.txt --out link.txt
+expect_exit 2 "$PROGRAM" link.txt --out pattern.txt
+ln pattern.txt hard-link.txt
+expect_exit 2 "$PROGRAM" pattern.txt --out hard-link.txt
 cmp pattern.txt "$examples/harbor.txt"
 
 expect_exit 2 "$PROGRAM" missing
 expect_text err 'no such file or folder'
+
+expect_exit 2 "$PROGRAM" pattern.txt --no-such-option
 
 expect_exit 0 "$PROGRAM" --help
 expect_text out usage
