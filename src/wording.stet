@@ -20,6 +20,10 @@ pub fn span(fabric: Fabric, range: Span) -> Text {
 }
 
 pub fn verdict(fabric: Fabric, graded: Graded) -> Text {
+  claim (result == "fits") == (graded.miss == 0)
+  claim result.ends_with(" tight") == (graded.miss < 0)
+  claim result.ends_with(" loose") == (graded.miss > 0)
+
   if graded.miss == 0 { return "fits" }
   rounded = inches(fabric, graded.miss.abs())
   amount: Text = if rounded == "0.00" { "<0.01" } else { rounded }
@@ -75,6 +79,12 @@ pub fn gap_line(fabric: Fabric, grading: Grading) -> Text {
 
 // What the numbers in a size's row don't say by themselves.
 pub fn notes(review: Review, at: Int) -> List<Text> {
+  require 0 <= at < review.part.sizes.size
+  claim result.any(line => line.starts_with("No count fits")) == (review.nearest[at] is not none)
+  spec stitches = review.part.sizes[at].stitches
+  claim result.has("{stitches} breaks the repeat.")
+    == not fit.is_whole_repeats(review.part.fabric, stitches)
+
   fabric = review.part.fabric
   written = review.written.sizes[at]
   proposed = review.proposed.sizes[at]
