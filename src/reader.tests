@@ -43,20 +43,27 @@ test complaint {
   "gauge: 5", "gauge:"               => "3: gauge: there's nothing after the colon"
   "gauge: 5", "gauge: 0"             => "3: gauge: 0 is outside the range 0.001 to 100"
   "gauge: 5", "gauge: 5,5"           => `3: gauge: "5,5" isn't a number with at most 3 decimal places`
+  "gauge: 5", "gauge: 100.001"       => "3: gauge: 100.001 is outside the range 0.001 to 100"
   "S (M, L)", "()"                   => "4: sizes: there has to be at least one"
   "S (M, L)", "S M S"                => `4: sizes: "S" is there twice`
   "[arm]", "[leg]"                   => "14: expected [chest], [arm] or [neck]"
   "[arm]", "[chest]"                 => "14: [chest] is given twice"
   "repeat: 8", ""                    => `6: [chest] has no "repeat:" line`
   "repeat: 8", "repeat: 0"           => "7: repeat: 0 is outside the range 1 to 1000"
+  "repeat: 8", "repeat: 1001"        => "7: repeat: 1001 is outside the range 1 to 1000"
+  "edge: 2", "edge: 1001"            => "8: edge: 1001 is outside the range 0 to 1000"
   "edge: 2", "repeat: 2"             => "8: repeat: this is given twice"
   "edge: 2", "edge: -1"              => "8: edge: -1 is outside the range 0 to 1000"
+  "ease: 1.5", "ease: -50.001"       => "16: least ease: -50.001 is outside the range -50 to 50"
   "most ease: 6", "most ease: 51"    => "10: most ease: 51 is outside the range -50 to 50"
   "most ease: 6", "most ease: 6 1 6" => "10: most ease: this is below the least ease for M"
   "most ease: 6", "most ease: 6 6"   => "10: most ease: expected 3 numbers, one for each size, but found 2"
   "32 36 40", "32"                   => "11: body: expected 3 numbers, one for each size, but found 1"
   "32 36 40", "32 0 40"              => "11: body: 0 is outside the range 0.001 to 1000"
   "32 36 40", "32 36.0625 40"        => `11: body: "36.0625" isn't a number with at most 3 decimal places`
+  "32 36 40", "32 36 1000.001"       => "11: body: 1000.001 is outside the range 0.001 to 1000"
+  "32 36 40", "32 36 40 44"          => "11: body: expected 3 numbers, one for each size, but found 4"
+  "178", "1000001"                   => "12: stitches: 1000001 is outside the range 1 to 1000000"
   "178", "178.5"                     => `12: stitches: "178.5" isn't a whole number`
   "178", "0"                         => "12: stitches: 0 is outside the range 1 to 1000000"
 }
@@ -66,4 +73,39 @@ test "all three parts are needed" {
     line: none,
     message: "there's no [neck] section",
   }
+}
+
+// One size's chest, arm and neck.
+type Rows = List<[GarmentSize; 3]> where 1 <= it.size <= 12
+
+fn written_out(part: Part) -> Text {
+  """
+    [{part.kind.name}]
+    gauge: {part.fabric.gauge}
+    repeat: {part.fabric.repeat}
+    edge: {part.fabric.edge}
+    least ease: {part.sizes.map(size => "{size.least_ease}").join(" ")}
+    most ease: {part.sizes.map(size => "{size.most_ease}").join(" ")}
+    body: {part.sizes.map(size => "{size.body}").join(" ")}
+    stitches: {part.sizes.map(size => "{size.stitches}").join(", ")}
+
+    """
+}
+
+test "any pattern reads back as it was written, whichever part comes first" (
+  fabrics: [Fabric; 3],
+  rows: Rows,
+  is_reversed: Bool,
+) {
+  names = List.filled_by(rows.size, at => "{at}X")
+  parts = PartKind.all.map(kind => Part {
+    kind,
+    fabric: fabrics[Int(kind)],
+    sizes: List.filled_by(rows.size, at => GarmentSize { ..rows[at][Int(kind)], name: names[at] }),
+  })
+
+  var sections = parts.map(part => written_out(part))
+  if is_reversed { sections.reverse() }
+  expect read_pattern("title: Any\ngauge: 7\nsizes: {names.join(" ")}\n{sections.join("")}")
+    == Pattern { title: "Any", parts }
 }
