@@ -45,3 +45,8 @@ test "round numbers keep their zeros" {
     == "10 sts per inch; multiple of 8 + 2, so steps of 0.80 in; 0 to 10 in of ease"
   expect count_line(review.proposed) == "354"
 }
+
+test "one ease is given as one number" {
+  expect setup(reviewed(plain, [sized(30, 2.5, 2.5), sized(34, 2.5, 2.5)]).part)
+    == "1 sts per inch; multiple of 1, so steps of 1.00 in; 2.5 in of ease"
+}

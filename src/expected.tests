@@ -1,0 +1,127 @@
+// Generated parts, and what the table and the chart should say of them. A Review is proved, so
+// this starts from one, but shares no code with the modules that put it in words.
+import ./fit { Length }
+import ./pattern { Fabric, GarmentSize, Inches, Part, PerInch }
+import ./review { Graded, Grading, Review }
+
+pub data DrawnSize { body: u16, least_ease: u16, band_width: u16, stitches: u8 }
+pub type DrawnSizes = List<DrawnSize> where 1 <= it.size <= 6
+pub data DrawnPart { gauge: u16, repeat: u8, edge: u8, sizes: DrawnSizes }
+
+// The part is small enough for a quick search, with counts close enough to fit, miss and shrink.
+pub fn DrawnPart.part(self) -> Part {
+  fabric = Fabric {
+    gauge: PerInch.units(2000 + Int(@gauge) % 9000),
+    repeat: 1 + Int(@repeat) % 12,
+    edge: Int(@edge) % 5,
+  }
+
+  var sizes = List<GarmentSize>()
+  for at, size in @sizes {
+    body = 10_000 + 2000 * at + Int(size.body) % 12_000
+    least = Int(size.least_ease) % 4000 - 1000
+    sizes.push(GarmentSize {
+      name: "Size{at}",
+      body: Inches.units(body),
+      least_ease: Inches.units(least),
+      most_ease: Inches.units(least + Int(size.band_width) % 3000),
+      stitches: (body + least) * fabric.gauge.units / 1_000_000 - 4 + Int(size.stitches) % 16,
+    })
+  }
+
+  Part { kind: :chest, fabric, sizes }
+}
+
+// To the nearest hundredth, with a half going up.
+fn rounded(numerator: Int, per_inch: Int) -> Text {
+  hundredths = (200 * numerator + per_inch) / (2 * per_inch)
+  "{hundredths / 100}.{(hundredths % 100).zero_pad(2)}"
+}
+
+pub fn given_text(inches: Inches) -> Text { rounded(inches.units, 1000) }
+
+fn length_text(fabric: Fabric, length: Length) -> Text {
+  rounded(length, 1000 * fabric.gauge.units)
+}
+
+fn count_text(fabric: Fabric, count: Int) -> Text { rounded(1000 * count, fabric.gauge.units) }
+
+pub fn range_text(low: Str, high: Str) -> Text {
+  if low == high { low } else { "{low}–{high}" }
+}
+
+pub data Cells { count: Text, inches: Text, jump: Text?, is_uneven: Bool, verdict: Text }
+
+pub fn cells_of(fabric: Fabric, grading: Grading, at: Int) -> Cells {
+  graded = grading.sizes[at]
+  jump: Text? = if at == 0 {
+    none
+  } else {
+    growth = graded.count - grading.sizes[at - 1].count
+    "{if growth < 0 { "-" } else { "+" }}{count_text(fabric, growth.abs())}"
+  }
+
+  Cells {
+    count: "{graded.count}",
+    inches: count_text(fabric, graded.count),
+    jump,
+    is_uneven: is_uneven(graded),
+    verdict: verdict_text(fabric, graded.miss),
+  }
+}
+
+fn is_uneven(graded: Graded) -> Bool { graded.jump?.is_uneven else false }
+
+fn verdict_text(fabric: Fabric, miss: Length) -> Text {
+  is_tiny = miss.abs() < 5 * fabric.gauge.units
+  amount: Text = if is_tiny { "<0.01" } else { length_text(fabric, miss.abs()) }
+  if miss < 0 { "{amount} tight" } else if miss > 0 { "{amount} loose" } else { "fits" }
+}
+
+pub fn notes_of(review: Review, at: Int) -> List<Text> {
+  fabric = review.part.fabric
+  written = review.written.sizes[at]
+  proposed = review.proposed.sizes[at]
+  var notes = List<Text>()
+  if review.nearest[at] is some(nearest) {
+    below = nearest.below else panic("a drawn band is above one repeat")
+    sides = [below, nearest.above].map(count => "{count} ({count_text(fabric, count)})")
+    notes.push("No count fits: nearest {sides.join(" and ")}.")
+  }
+
+  if proposed.miss > 0 and proposed.count != review.nearest[at]?.above {
+    notes.push("Left roomy, so as not to shrink.")
+  }
+
+  if not written.is_in_pattern { notes.push("{written.count} breaks the repeat.") }
+  both_fit = written.miss == 0 and proposed.miss == 0
+  if written.is_in_pattern and both_fit and written.count != proposed.count {
+    notes.push("{written.count} fits, but {proposed.count} suits the other sizes better.")
+  }
+
+  notes
+}
+
+pub fn tally_text(fabric: Fabric, grading: Grading) -> Text {
+  fitting = grading.sizes.count(graded => graded.miss == 0)
+  uneven = grading.sizes.count(graded => is_uneven(graded))
+  width = length_text(fabric, grading.gaps.sum(gap => gap.high - gap.low))
+  gaps: Text = match grading.gaps.size {
+    0 => "no gaps"
+    1 => "1 gap ({width} in)"
+    else => "{grading.gaps.size} gaps ({width} in)"
+  }
+
+  "{fitting} of {grading.sizes.size} fit, {uneven} uneven jump{if uneven == 1 { "" } else { "s" }}, {gaps}"
+}
+
+pub fn gaps_text(fabric: Fabric, grading: Grading) -> Text {
+  gaps =
+    grading.gaps.map(gap => range_text(length_text(fabric, gap.low), length_text(fabric, gap.high)))
+  if gaps.is_empty() { "none" } else { gaps.join(", ") }
+}
+
+pub fn counts_text(grading: Grading) -> Text {
+  counts = grading.sizes.map(graded => "{graded.count}")
+  counts[0] + if counts.size == 1 { "" } else { " ({counts[1..].join(", ")})" }
+}
