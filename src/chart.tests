@@ -1,3 +1,4 @@
+import ./expected { DrawnPart, cells_of }
 import ./reader
 import ./samples { small_file }
 
@@ -58,8 +59,7 @@ test "names can't break the picture" {
 }
 
 fn words(image: Str, class: Str) -> List<Text> {
-  elements(image, "text", class)
-    .map(element => "{element.trim_suffix("</text>").cut('>').1 else ""}")
+  elements(image, "text", class).map(element => content(element))
 }
 
 test "changed counts, misses and broken repeats stand out" {
@@ -129,3 +129,149 @@ test "values at the ends of their ranges stay inside the picture" {
     }
   }
 }
+
+fn chart_of_part(part: pattern.Part) -> Text { draw(Pattern { title: "Any", parts: [part] }) }
+
+fn content(element: Str) -> Text { element.trim_suffix("</text>").cut('>').1 else "" }
+
+// Where the text of this size's row stands, which is 4.5 pixels below the row's middle.
+fn baseline(image: Str, name: Str) -> F64 {
+  number(
+    image.lines().first_where(line => line.contains(">{name}<")) else panic("it has a row"),
+    "y",
+  )
+}
+
+// The words on one line of the chart, from left to right. An uneven jump gets a "!".
+fn words_at(image: Str, y: F64) -> List<Text> {
+  image.lines()
+    .filter(line => line.starts_with("<text") and number(line, "y") == y)
+    .sorted_by(line => number(line, "x"))
+    .map(
+      line => content(line).replace("&lt;", "<") + if line.contains("warning") { "!" } else { "" }
+    )
+}
+
+test "the chart's words say what the review found, on each size's own row" (drawn: DrawnPart) {
+  part = drawn.part()
+  review = Review(part)
+  image = chart_of_part(part)
+  for at, size in part.sizes {
+    var row: List<Text> = [size.name, expected.given_text(size.body)]
+    for grading in [review.written, review.proposed] {
+      cells = cells_of(part.fabric, grading, at)
+      row += [cells.count, cells.inches, cells.verdict]
+      if cells.jump is some(jump) {
+        row.push(jump + if cells.is_uneven { "!" } else { "" })
+      }
+    }
+
+    y = baseline(image, size.name)
+    expect words_at(image, y) == row
+    for line, note in expected.notes_of(review, at) {
+      expect words_at(image, y + 17.0 * F64(line + 1)) == [note]
+    }
+  }
+
+  gradings = [review.written, review.proposed]
+  expect words(image, "small strong") + words(image, "small strong changed")
+    == gradings.map(grading => expected.tally_text(part.fabric, grading))
+  expect words(image, "summary")
+    == gradings.map(grading => expected.gaps_text(part.fabric, grading))
+  expect words(image, "summary strong changed") == [expected.counts_text(review.proposed)]
+}
+
+// A mark's class, the y of its middle, and the inches at its left and right ends.
+data Mark { class: Text, y: F64, from: F64, to: F64 }
+
+// The marks on the axis of a chart of one part, measured against its outermost ticks, and how many
+// inches a pixel is.
+fn marks_on(image: Str) -> (List<Mark>, F64) {
+  ticks = elements(image, "text", "small quiet middle")
+    .map(tick => (number(tick, "x"), content(tick).to_float() else panic("it's a number")))
+  (first, last) = (ticks[0], ticks[ticks.size - 1])
+  pixel = (last.1 - first.1) / (last.0 - first.0)
+
+  var marks = List<Mark>()
+  for line in image.lines() {
+    class = line.cut_text(" class=\"").1.map(rest => rest.cut('"').0) else continue
+    (left, width, y) = match class {
+      "body" | "good" | "bad" => (number(line, "cx"), 0.0, number(line, "cy"))
+      "band" | "covered" | "gap" =>
+        (number(line, "x"), number(line, "width"), number(line, "y") + number(line, "height") / 2.0)
+      "nearest" => (number(line, "x1"), 0.0, number(line, "y1") + 11.0)
+      "proposed" => (
+        number(line, "d"),
+        0.0,
+        (line.words().get(3)?.cut('l').0.to_float() else panic("it's a path")) + 9.5,
+      )
+      else => continue
+    }
+
+    from = first.1 + (left - first.0) * pixel
+    marks.push(Mark { class, y, from, to: from + width * pixel })
+  }
+
+  (marks, pixel)
+}
+
+test "every mark stands at its measurement, on its own row" (drawn: DrawnPart) {
+  part = drawn.part()
+  review = Review(part)
+  image = chart_of_part(part)
+  gauge = F64(part.fabric.gauge.units) / 1000.0
+
+  var wanted = List<Mark>()
+  bodies = part.sizes.map(size => F64(size.body.units) / 1000.0)
+  for at, size in part.sizes {
+    y = baseline(image, size.name) - 4.5
+    wanted.push(Mark {
+      class: "band",
+      y,
+      from: bodies[at] + F64(size.least_ease.units) / 1000.0,
+      to: bodies[at] + F64(size.most_ease.units) / 1000.0,
+    })
+
+    if review.nearest[at] is some(nearest) {
+      if nearest.below is some(below) { wanted.push(point("nearest", y, F64(below) / gauge)) }
+      wanted.push(point("nearest", y, F64(nearest.above) / gauge))
+    }
+
+    wanted.push(point("body", y, bodies[at]))
+    wanted.push(
+      point(
+        if review.written.sizes[at].miss == 0 { "good" } else { "bad" },
+        y,
+        F64(size.stitches) / gauge,
+      )
+    )
+    wanted.push(point("proposed", y, F64(review.proposed.sizes[at].count) / gauge))
+  }
+
+  in_order = bodies.sorted_by(body => body)
+  for (label, grading) in [("As written", review.written), ("Proposed", review.proposed)] {
+    y = number(
+      elements(image, "text", "small quiet").first_where(line => content(line) == label)
+        else panic("it has a strip"),
+      "y",
+    ) - 4.5
+    wanted.push(Mark { class: "covered", y, from: in_order[0], to: in_order[bodies.size - 1] })
+    for gap in grading.gaps {
+      wanted.push(Mark {
+        class: "gap",
+        y,
+        from: F64(gap.low) / 1e6 / gauge,
+        to: F64(gap.high) / 1e6 / gauge,
+      })
+    }
+  }
+
+  // A bar is at least a pixel and a half wide, and places are rounded to tenths of a pixel.
+  (marks, pixel) = marks_on(image)
+  expect marks.map(mark => (mark.class, mark.y)) == wanted.map(mark => (mark.class, mark.y))
+  for at, mark in marks {
+    expect (mark.from - wanted[at].from).abs() < pixel and (mark.to - wanted[at].to).abs() < pixel
+  }
+}
+
+fn point(class: Str, y: F64, inches: F64) -> Mark { Mark { class, y, from: inches, to: inches } }
