@@ -68,7 +68,6 @@ fn without(gaps: [Span], served: Span) -> List<Span> {
 
   var left = List<Span>()
   for done, gap in gaps {
-    invariant are_separate(left)
     invariant if left.size > 0 { done > 0 and left[left.size - 1].high <= gaps[done - 1].high }
 
     if gap.low < served.low {

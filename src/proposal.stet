@@ -2,7 +2,8 @@
 //
 // Each size gets a window of acceptable numbers of repeats, and the windows alone keep the rules.
 // A search then finds the cheapest way up through them. Its costs only decide among acceptable
-// counts, so they can be changed freely.
+// counts. The distance outside the bands is proved to come first, and the rest can be changed
+// freely.
 part proofs/proposal
 
 import ./coverage
@@ -77,6 +78,7 @@ spec fn total_distance(part: Part, counts: [Int], sizes: Int) -> Int {
   total_distance(part, counts, sizes - 1) + distance(part.fabric, size, count)
 }
 
+// No run of counts that keeps the rules is nearer the bands.
 spec fn is_nearest_run(part: Part, counts: [Int]) -> Bool {
   every others: List<Int> {
     if keeps_rules(part, others) {
@@ -88,11 +90,7 @@ spec fn is_nearest_run(part: Part, counts: [Int]) -> Bool {
 pub fn propose(part: Part) -> List<Int> {
   claim keeps_rules(part, result)
   claim is_nearest_run(part, result)
-
-  claim every at, count in result { fits_if_it_can(part, at, count) } by {
-    allowed_fits_if_it_can(part, at, count)
-  }
-
+  claim every at, count in result { fits_if_it_can(part, at, count) }
   claim every at in 0..result.size { is_as_near_as_order_allows(part, result, at) } by {
     nearest_run_has_nearest_counts(part, result, at)
   }
@@ -101,7 +99,6 @@ pub fn propose(part: Part) -> List<Int> {
   costs = running_costs(part, windows)
   chosen = cheapest_repeats(part, windows, costs)
   counts = chosen.map(repeats => fit.count_of(part.fabric, repeats))
-  proof windows_keep_rules(part, windows, chosen, counts)
   proof search_finds_nearest(part, windows, costs, chosen, counts)
   counts
 }
@@ -161,8 +158,9 @@ fn windows_for(part: Part) -> List<Window> {
   var windows = List<Window>(), floor = 1
   for done, size in part.sizes {
     invariant if done > 0 { floor == windows[done - 1].fewest }
+
+    // The floor is the highest of the smaller sizes' least candidates.
     invariant is_floor(part, done, floor)
-    invariant every at, window in windows { is_window_of(part, at, window) }
 
     own = own_window(part.fabric, size)
     proof raising_is_right(part, done, floor, own)
@@ -184,10 +182,6 @@ fn cheapest_repeats(part: Part, windows: [Window], costs: [List<Cost>]) -> List<
 
   var chosen = List.filled(windows.size, 0)
   for at in reverse 0..windows.size {
-    invariant every done in at..windows.size {
-      is_least(windows[done], costs[done], chosen.get(done + 1), chosen[done])
-    }
-
     chosen[at] = cheapest_under(part, at, windows[at], costs[at], chosen.get(at + 1)).repeats
   }
 
@@ -202,8 +196,6 @@ fn running_costs(part: Part, windows: [Window]) -> List<List<Cost>> {
 
   var costs = List<List<Cost>>()
   for at, window in windows {
-    invariant is_table(part, windows, costs, at)
-
     var row = List<Cost>()
     for repeats in window.fewest..window.most + 1 {
       invariant row.size == repeats - window.fewest

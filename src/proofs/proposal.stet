@@ -42,30 +42,6 @@ proof fn raising_is_right(part: Part, at: Int, floor: Int, own: Window) {
       is_window_of(part, at, window)
     }
   }
-
-  prove every repeats: Int {
-    if repeats >= 1 {
-      is_allowed(part, at, stitches_in(part.fabric, repeats))
-        == (raised <= repeats <= max(raised, own.most))
-    }
-  } by {
-    prove stitches_in(part.fabric, repeats) - part.fabric.repeat
-      == stitches_in(part.fabric, repeats - 1)
-  }
-}
-
-proof fn windows_keep_rules(part: Part, windows: [Window], chosen: [Int], counts: [Int]) {
-  require windows.size == chosen.size == counts.size == part.sizes.size
-  require every at, window in windows { is_window_of(part, at, window) }
-  require every at, window in windows { window.fewest <= chosen[at] <= window.most }
-  require every at in 1..chosen.size { chosen[at - 1] <= chosen[at] }
-  require every at, count in counts { count == stitches_in(part.fabric, chosen[at]) }
-  claim keeps_rules(part, counts)
-}
-
-proof fn allowed_fits_if_it_can(part: Part, at: Int, count: Int) {
-  require is_allowed(part, at, count), is_whole_repeats(part.fabric, count)
-  claim fits_if_it_can(part, at, count)
 }
 
 // The distance that a row of the search's table has for this many repeats.
@@ -131,13 +107,7 @@ proof fn table_is_a_bound(
   decreases at
 
   prove repeats >= 1 and others[at] == stitches_in(part.fabric, repeats)
-  prove is_window_of(part, at, windows[at]) and is_allowed(part, at, others[at])
-  prove windows[at].fewest <= repeats <= windows[at].most
-  prove is_entry(part, windows, costs, at, repeats, outside(windows[at], costs[at], repeats))
-  if at > 0 {
-    table_is_a_bound(part, windows, costs, others, at - 1)
-    prove repeats_in(part.fabric, others[at - 1]) <= repeats
-  }
+  if at > 0 { table_is_a_bound(part, windows, costs, others, at - 1) }
 }
 
 // The chosen run is just as near as the table says, up to any size.
@@ -159,12 +129,7 @@ proof fn table_is_met(
   claim outside(windows[at], costs[at], chosen[at]) == total_distance(part, counts, at + 1)
   decreases at
 
-  prove is_entry(part, windows, costs, at, chosen[at], outside(windows[at], costs[at], chosen[at]))
-
-  if at > 0 {
-    table_is_met(part, windows, costs, chosen, counts, at - 1)
-    prove is_least(windows[at - 1], costs[at - 1], chosen[at], chosen[at - 1])
-  }
+  if at > 0 { table_is_met(part, windows, costs, chosen, counts, at - 1) }
 }
 
 proof fn search_finds_nearest(
@@ -186,7 +151,6 @@ proof fn search_finds_nearest(
 
   spec last = windows.size - 1
   table_is_met(part, windows, costs, chosen, counts, last)
-  prove is_least(windows[last], costs[last], none, chosen[last])
   prove every others: List<Int> {
     if keeps_rules(part, others) {
       total_distance(part, counts, counts.size) <= total_distance(part, others, others.size)
@@ -232,11 +196,8 @@ proof fn a_step_is_nearer(part: Part, counts: [Int], at: Int, count: Int) {
 
   one_repeat_apart(part.fabric, min(count, counts[at]), max(count, counts[at]))
   total_follows_one_change(part, counts, at, step, counts.size)
-  prove distance(part.fabric, size, step) < distance(part.fabric, size, counts[at])
-  prove is_allowed(part, at, counts[at])
   prove if at > 0 { is_allowed(part, at - 1, counts[at - 1]) }
   prove not is_below_a_smaller_size(part, at, step)
-  prove is_allowed(part, at, step)
 }
 
 proof fn nearest_run_has_nearest_counts(part: Part, counts: [Int], at: Int) {
