@@ -67,19 +67,45 @@ the proposal is chosen.
 
 ## What's proved, and what's tested
 
-Proved of the calculations, for every pattern:
+Proved of the proposal, for every pattern:
 - Every proposed count is a whole number of repeats, at least one, plus the edge stitches.
 - Proposed counts, and so their measurements, never shrink as sizes go up.
-- If any count fits a size, the proposed one isn't too tight. It fits too, unless every count that
+- Each size gets one of its candidates: a count that fits, or if none does, the nearest on either
+  side. The one exception is a size whose candidates are all below a smaller size's. It gets the
+  highest of the smaller sizes' least candidates.
+- So if any count fits a size, the proposed one isn't too tight. It fits too, unless every count that
   does would be too tight for a smaller size.
-- A count is judged tight or loose exactly when it's below or above the target band.
+- No other counts that keep those rules have less total distance outside the bands.
+- No size could have a count nearer its band without getting out of order with a neighbor's. So a
+  size that no count fits gets the nearer of the two, unless the order of sizes needs another.
+
+Proved of the findings that the chart and the table are made from, as written and as proposed:
+- The written counts are the designer's, and the proposed ones are those above.
+- Each size's own count is judged against its own band. It's tight or loose exactly when it's below
+  or above it, and by just that distance.
+- A count is found to break the repeat exactly when it isn't one or more whole repeats plus the edge.
+- Each jump is from the size before, and is uneven exactly when NOTES.md says it is.
 - A size is found to have no fitting count exactly when it has none. The counts then given are the
   nearest on either side, or just the smallest count if even that is too loose.
 - A body between the smallest and the largest is found uncovered exactly when no size gives it the
-  desired ease.
+  desired ease. The gaps are in order, and none is empty or touches another.
+- The words chosen for a row have "fits", "tight", "loose", "No count fits" and "breaks the repeat"
+  exactly when that was found. Putting them on the row is only tested.
 
-Only tested: reading the file; that the chart and the table show those results, in the right places
-and rounded properly; the threshold for an uneven jump; that the proposal is the best of those that
-keep the rules, including where no count fits (against a search of every choice, on small patterns);
-and that `--out` refuses to overwrite the pattern. Ranges are checked as the file is read, and
-overflow and indexes at run time.
+Proved of saving: the only file written is the one that the command saves its output to, and only
+after the system has said that it isn't the pattern file. That the system sees through another
+spelling, a symbolic link or a hard link is only tested. Nothing stops another program from moving
+the files in between, or a shell's `>` from emptying the pattern.
+
+These proofs start from the pattern as it was read, and cover runs that finish. Ranges are checked as
+the file is read, and overflow and indexes at run time.
+
+Only tested:
+- Reading the file, including that generated patterns read back as they were written.
+- That the chart and the table show the findings, in the right places, totaled and rounded properly,
+  and the notes on a count that's left roomy or changed though it fits. Both are compared with the
+  findings on generated patterns.
+- The choice among counts that are equally near the bands: by uneven jumps, room between sizes,
+  changes, distance from the middles, and then roominess. It's compared with a search of every run of
+  counts that keeps the rules, on patterns of up to four sizes.
+- The exit codes, and that the largest inputs finish.
