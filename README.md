@@ -92,10 +92,10 @@ Proved of the findings that the chart and the table are made from, as written an
 - The words chosen for a row have "fits", "tight", "loose", "No count fits" and "breaks the repeat"
   exactly when that was found. Putting them on the row is only tested.
 
-Proved of saving: the only file written is the one that the command saves its output to, and only
-after the system has said that it isn't the pattern file. That the system sees through another
-spelling, a symbolic link or a hard link is only tested. Nothing stops another program from moving
-the files in between, or a shell's `>` from emptying the pattern.
+Proved of saving: the command changes files only by saving its output, and saves to a path only after
+the system has said that it isn't the pattern file. That the system sees through another spelling, a
+symbolic link or a hard link is only tested. Nothing stops another program from moving the files in
+between, or a shell's `>` from emptying the pattern.
 
 These proofs start from the pattern as it was read, and cover runs that finish. Ranges are checked as
 the file is read, and overflow and indexes at run time.
