@@ -10,6 +10,18 @@ test "counts with nothing wrong are kept" {
     == [32, 36, 40]
 }
 
+test "counts with nothing wrong are kept, when a third size serves the bodies between two" {
+  // Only the largest size serves the bodies between 36 and 38 inches.
+  sizes: Sizes = [
+    sized(30, 0, 2, 31),
+    sized(33, 0, 3.5, 34),
+    sized(36, 0, 2, 36),
+    sized(38, 2.5, 3, 41),
+    sized(40, 4, 11, 46),
+  ]
+  expect proposed(plain, sizes) == [31, 34, 36, 41, 46]
+}
+
 test "a count that fits but breaks the repeat moves toward the band's middle" {
   expect proposed(cables, [sized(36, 1, 5, 201)]) == [194]
 }
