@@ -1,6 +1,6 @@
 // How evenly a measurement grows from one size to the next.
 import ./fit { Length }
-import ./pattern { Fabric, GarmentSize }
+import ./pattern { Fabric, GarmentSize, Part }
 
 // `intended` is the jump between the middles of the two target bands.
 pub data Jump { actual: Length, intended: Length, is_uneven: Bool }
@@ -52,6 +52,13 @@ pub fn jump(
     intended: twice_intended / 2,
     is_uneven: actual < 0 or (is_over_a_third and is_over_half_an_inch),
   }
+}
+
+// The jump to one size from the size before, if each has its count in `counts`.
+pub fn jump_to(part: Part, counts: [Int], at: Int) -> Jump {
+  require 1 <= at < counts.size, counts.size == part.sizes.size
+
+  jump(part.fabric, part.sizes[at - 1], counts[at - 1], part.sizes[at], counts[at])
 }
 
 pub fn twice_middle(fabric: Fabric, size: GarmentSize) -> Length {

@@ -27,3 +27,5 @@ pub table PartKind | title: Str {
 
 pub data Part { kind: PartKind, fabric: Fabric, sizes: Sizes }
 pub data Pattern { title: Text, parts: List<Part> }
+
+pub fn Part.written_counts(self) -> List<Int> { @sizes.map(size => Int(size.stitches)) }

@@ -95,6 +95,8 @@ pub fn propose(part: Part) -> List<Int> {
     nearest_run_has_nearest_counts(part, result, at)
   }
 
+  claim if has_nothing_wrong(part, part.written_counts()) { result == part.written_counts() }
+
   windows = windows_for(part)
   costs = running_costs(part, windows)
   chosen = cheapest_repeats(part, windows, costs)
@@ -134,6 +136,16 @@ spec fn is_as_near_as_order_allows(part: Part, counts: [Int], at: Int) -> Bool {
       count < (counts.get(at - 1) else count) or count > (counts.get(at + 1) else count)
     }
   }
+}
+
+// The chart would mark no broken repeat, miss, uneven jump or uncovered body.
+spec fn has_nothing_wrong(part: Part, counts: [Int]) -> Bool {
+  counts.size == part.sizes.size
+    and (every at, count in counts {
+      is_whole_repeats(part.fabric, count) and fits(part.fabric, part.sizes[at], count)
+    })
+    and (every at in 1..counts.size { not jumps.jump_to(part, counts, at).is_uneven })
+    and coverage.uncovered(part, counts).is_empty()
 }
 
 // A size's candidates.

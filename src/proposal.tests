@@ -93,6 +93,24 @@ fn model_cost(sizes: [ModelSize], counts: [Int]) -> (Int, Int, Int, Int, Int) {
   (outside, uneven, between, changed, off_center)
 }
 
+// The distance outside the bands, the uneven jumps, and the width of the uncovered bodies. It tries
+// the body in the middle of each stitch, against every size.
+fn model_faults(sizes: [ModelSize], counts: [Int]) -> (Int, Int, Int) {
+  bodies = sizes.map(size => size.body).sorted()
+  var uncovered = 0
+  for body in bodies[0]..bodies[bodies.size - 1] {
+    var is_served = false
+    for at, size in sizes {
+      if size.low - size.body < counts[at] - body <= size.high - size.body { is_served = true }
+    }
+
+    if not is_served { uncovered += 1 }
+  }
+
+  cost = model_cost(sizes, counts)
+  (cost.0, cost.1, uncovered)
+}
+
 // The counts that fit a size, or if none does, the nearest on either side.
 fn model_candidates(size: ModelSize, counts: [Int]) -> List<Int> {
   fitting = counts.filter(count => size.low <= count <= size.high)
@@ -113,8 +131,10 @@ fn model_allows(sizes: [ModelSize], counts: [Int], at: Int, count: Int) -> Bool 
   }
 }
 
-// Every run of these counts that keeps rules 2 and 3.
-fn model_runs(sizes: [ModelSize], counts: [Int]) -> List<List<Int>> {
+// Every run of counts that keeps rules 1 to 3.
+fn model_runs(sizes: [ModelSize], repeat: Int, edge: Int) -> List<List<Int>> {
+  highest = sizes.map(size => size.high).max() else panic("there's a size")
+  counts = List.filled_by(highest / repeat + 1, repeats => (repeats + 1) * repeat + edge)
   var runs: List<List<Int>> = [[]]
   for at in 0..sizes.size {
     allowed = counts.filter(count => model_allows(sizes, counts, at, count))
@@ -133,9 +153,7 @@ fn model_runs(sizes: [ModelSize], counts: [Int]) -> List<List<Int>> {
 
 // A tie goes to the roomier count, starting from the largest size.
 fn model_proposal(sizes: [ModelSize], repeat: Int, edge: Int) -> List<Int> {
-  highest = sizes.map(size => size.high).max() else panic("there's a size")
-  counts = List.filled_by(highest / repeat + 1, repeats => (repeats + 1) * repeat + edge)
-  model_runs(sizes, counts)
+  model_runs(sizes, repeat, edge)
       .min_by(run => (model_cost(sizes, run), run.reversed().map(count => -count)))
     else panic("some run keeps the rules")
 }
@@ -152,12 +170,7 @@ fn real_proposal(model: [ModelSize], repeat: pattern.Repeat, edge: pattern.Edge)
   proposed(Fabric { gauge: 4, repeat, edge }, sizes)
 }
 
-test "the proposal is the best run of counts that keeps the rules" (
-  drawn: FewSizes,
-  repeat: SmallRepeat,
-  edge: Small,
-  is_rising: Bool,
-) {
+fn model_sizes(drawn: [Drawn], is_rising: Bool) -> List<ModelSize> {
   var model = List<ModelSize>()
   for at, each in drawn {
     body = 8 + each.body + if is_rising { 4 * at } else { 0 }
@@ -165,7 +178,35 @@ test "the proposal is the best run of counts that keeps the rules" (
     model.push(ModelSize { body, low, high: low + each.band_width, stitches: body + each.stitches })
   }
 
+  model
+}
+
+test "the proposal is the best run of counts that keeps the rules" (
+  drawn: FewSizes,
+  repeat: SmallRepeat,
+  edge: Small,
+  is_rising: Bool,
+) {
+  model = model_sizes(drawn, is_rising)
   expect real_proposal(model, repeat, edge) == model_proposal(model, repeat, edge)
+}
+
+test "counts that keep the rules are only changed for the better" (
+  drawn: FewSizes,
+  repeat: SmallRepeat,
+  edge: Small,
+  is_rising: Bool,
+) {
+  sizes = model_sizes(drawn, is_rising)
+  for written in model_runs(sizes, repeat, edge) {
+    model = List.filled_by(sizes.size, at => ModelSize { ..sizes[at], stitches: written[at] })
+    offered = real_proposal(model, repeat, edge)
+    if offered != written {
+      expect model_faults(model, offered) < model_faults(model, written)
+    }
+
+    expect offered == model_proposal(model, repeat, edge)
+  }
 }
 
 // Generated sizes seldom have narrow bands that fall, which is where rule 3 matters.

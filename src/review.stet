@@ -50,12 +50,12 @@ spec fn Grading.describes(self, part: Part) -> Bool {
 pub fn Review.new(part: Part) -> Review {
   claim result.part == part
   claim result.proposed.sizes.map(size => size.count) == proposal.propose(part)
-  claim result.written.gaps == coverage.uncovered(part, part.sizes.map(size => Int(size.stitches)))
+  claim result.written.gaps == coverage.uncovered(part, part.written_counts())
   claim result.proposed.gaps == coverage.uncovered(part, proposal.propose(part))
 
   Review {
     part,
-    written: grade(part, part.sizes.map(size => Int(size.stitches))),
+    written: grade(part, part.written_counts()),
     proposed: grade(part, proposal.propose(part)),
     nearest: part.sizes.map(size => fit.nearest_if_none_fits(part.fabric, size)),
   }
@@ -80,11 +80,7 @@ fn grade_size(part: Part, counts: [Int], at: Int) -> Graded {
     count,
     miss: fit.miss(part.fabric, size, count),
     is_in_pattern: fit.is_in_pattern(part.fabric, count),
-    jump: if at == 0 {
-      none
-    } else {
-      jumps.jump(part.fabric, part.sizes[at - 1], counts[at - 1], size, count)
-    },
+    jump: if at == 0 { none } else { jumps.jump_to(part, counts, at) },
   }
 }
 
