@@ -10,6 +10,11 @@
   Say that a smaller size falls between 84 and 94 stitches, nearer 94, and only 84 fits the next.
   Both get 84, though 94 for both would miss by less in all. The aim is for each size to fit, and no
   count could do that for the smaller one.
+- **Should the search count a body as covered if only a more distant size serves it?** Here it
+  doesn't: it narrows the room between neighboring sizes. Where ease varies by size, that can differ
+  from the uncovered bodies. Rule 7 protects counts that need no correction, but once one does, the
+  proposal may change more counts, or leave a wider gap, than it had to. Counting every size would
+  take a slower and more intricate search.
 - **What is an uneven jump?** Here, one that shrinks, or that differs from the jump between the
   middles of the two target bands by more than a third of that jump and by more than half an inch.
 - **What is an uncovered body size?** Here, a measurement between the smallest and the largest body
@@ -26,16 +31,19 @@
 4. I'm told that no count fits exactly when none does, and I'm shown the nearest on either side.
 5. A body is shown as uncovered exactly when no size gives it the ease that I asked for.
 6. Saving a chart never overwrites my pattern file.
+7. If my counts keep rules 1 to 3, they're only changed for the better: less distance outside the
+   bands, or else fewer uneven jumps, or else less width of uncovered bodies. So if the chart finds
+   nothing wrong with a part, I keep all of its counts.
 
 ## Other rules
 - Both ends of a target band count as fitting. Fit is judged exactly, and only what's printed is
   rounded.
 - A count has at least one repeat. If even one repeat is too loose, there's no nearest count on the
   tight side, and the chart says so.
-- Among the counts that keep rules 1 to 3, the proposal has, in this order: the least total distance
-  outside the bands, the fewest uneven jumps, the least room for bodies to fall between neighboring
-  sizes, the fewest changes to the designer's counts, and the least distance from the bands'
-  middles. So a count that fits may still be changed. A tie goes to the roomier count, starting from
-  the largest size.
+- Among the counts that keep rules 1 to 3, the search finds those that have, in this order: the
+  least total distance outside the bands, the fewest uneven jumps, the least room for bodies to fall
+  between neighboring sizes, the fewest changes to the designer's counts, and the least distance
+  from the bands' middles. A tie goes to the roomier count, starting from the largest size. They're
+  proposed unless rule 7 keeps the designer's, so a count that fits may still be changed.
 - A size that no count fits is still given one: the nearer of the two, unless the order of sizes
   needs another.

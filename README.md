@@ -78,6 +78,10 @@ Proved of the proposal, for every pattern:
 - No other counts that keep those rules have less total distance outside the bands.
 - No size could have a count nearer its band without getting out of order with a neighbor's. So a
   size that no count fits gets the nearer of the two, unless the order of sizes needs another.
+- If a part has no broken repeat, miss, uneven jump or uncovered body, all of its counts are kept.
+- Written counts that keep the first three rules are only changed for the better: less distance
+  outside the bands, or else fewer uneven jumps, or else less width of uncovered bodies. Adding up
+  those jumps and that width is only tested.
 
 Proved of the findings that the chart and the table are made from, as written and as proposed:
 - The written counts are the designer's, and the proposed ones are those above.

@@ -59,6 +59,20 @@ pub fn uncovered(part: Part, counts: [Int]) -> List<Span> {
   gaps
 }
 
+// The width of all the gaps. Each is measured from the served bodies on either side of it, so that
+// two gaps are exactly as wide as one that spans both.
+pub fn uncovered_width(part: Part, counts: [Int]) -> Length {
+  require counts.size == part.sizes.size
+  claim result >= 0
+  claim if uncovered(part, counts).is_empty() { result == 0 }
+
+  range = body_range(part)
+  gaps = uncovered(part, counts)
+  prove every gap in gaps { is_in_any(gaps, gap.low) and is_in_any(gaps, gap.high) }
+  prove every gap in gaps { range.low <= gap.low <= gap.high <= range.high }
+  gaps.sum(gap => min(gap.high + 1, range.high) - max(gap.low - 1, range.low))
+}
+
 fn without(gaps: [Span], served: Span) -> List<Span> {
   proved require are_separate(gaps) and served.low <= served.high
   claim are_separate(result)

@@ -29,6 +29,12 @@ test "a single size that misses leaves out its one body" {
   expect uncovered(part, [31]) == [Span { low: 30 * inch, high: 30 * inch }]
 }
 
+test "the uncovered width is exact, between sizes and at the ends of the range" {
+  expect uncovered_width(chest, [34, 38, 42]) == 0
+  expect uncovered_width(chest, [34, 39, 42]) == inch
+  expect uncovered_width(chest, [37, 38, 39]) == 2 * inch
+}
+
 type NearCount = Int where 28 <= it <= 48
 
 test "gaps are in order, and are neither empty nor touching" (counts: [NearCount; 3]) {

@@ -3,7 +3,7 @@
 // Each size gets a window of acceptable numbers of repeats, and the windows alone keep the rules.
 // A search then finds the cheapest way up through them. Its costs only decide among acceptable
 // counts. The distance outside the bands is proved to come first, and the rest can be changed
-// freely.
+// freely. The designer keeps her own counts unless what the search finds has fewer faults.
 part proofs/proposal
 
 import ./coverage
@@ -96,13 +96,69 @@ pub fn propose(part: Part) -> List<Int> {
   }
 
   claim if has_nothing_wrong(part, part.written_counts()) { result == part.written_counts() }
+  claim if keeps_rules(part, part.written_counts()) and result != part.written_counts() {
+    faults(part, result) < faults(part, part.written_counts())
+  }
 
   windows = windows_for(part)
+  found = search(part, windows)
+  written = part.written_counts()
+  prove if has_nothing_wrong(part, written) { keeps_rules(part, written) } by {
+    nothing_wrong_keeps_rules(part, written)
+  }
+
+  is_as_good =
+    is_in_windows(part, windows, written) and faults(part, written) <= faults(part, found)
+  if is_as_good { written } else { found }
+}
+
+fn search(part: Part, windows: [Window]) -> List<Int> {
+  proved require are_windows_of(part, windows)
+  claim keeps_rules(part, result)
+  claim is_nearest_run(part, result)
+
   costs = running_costs(part, windows)
   chosen = cheapest_repeats(part, windows, costs)
   counts = chosen.map(repeats => fit.count_of(part.fabric, repeats))
   proof search_finds_nearest(part, windows, costs, chosen, counts)
   counts
+}
+
+fn is_in_windows(part: Part, windows: [Window], counts: [Int]) -> Bool {
+  proved require are_windows_of(part, windows) and counts.size == windows.size
+  claim result == keeps_rules(part, counts)
+
+  for at, count in counts {
+    if not fit.is_in_pattern(part.fabric, count) { return false }
+    repeats = (count - part.fabric.edge) / part.fabric.repeat
+    if not windows[at].fewest <= repeats <= windows[at].most { return false }
+    if at > 0 and count < counts[at - 1] { return false }
+  }
+
+  true
+}
+
+// What the chart shows to be wrong with a run of counts, worst first. The search can't use this,
+// since it only sees two sizes at a time, and a third may serve the bodies between them.
+data Faults { outside_bands: Length, uneven_jumps: Int, uncovered: Length }
+
+Faults is Ordered
+
+fn faults(part: Part, counts: [Int]) -> Faults {
+  require counts.size == part.sizes.size
+  claim result.outside_bands == total_distance(part, counts, counts.size)
+  claim result.outside_bands >= 0 and result.uneven_jumps >= 0 and result.uncovered >= 0
+  claim if has_nothing_wrong(part, counts) {
+    result == Faults { outside_bands: 0, uneven_jumps: 0, uncovered: 0 }
+  }
+
+  var outside_bands = 0, uneven_jumps = 0
+  for at, count in counts {
+    outside_bands += fit.miss(part.fabric, part.sizes[at], count).abs()
+    if at > 0 and jumps.jump_to(part, counts, at).is_uneven { uneven_jumps += 1 }
+  }
+
+  Faults { outside_bands, uneven_jumps, uncovered: coverage.uncovered_width(part, counts) }
 }
 
 // What the wearer can rely on, however candidates are defined. If some count fits a size, the
@@ -163,9 +219,7 @@ fn own_window(fabric: Fabric, size: GarmentSize) -> Window {
 
 // Raises each size's own window as far as is needed to start no lower than the one before it.
 fn windows_for(part: Part) -> List<Window> {
-  claim result.size == part.sizes.size
-  claim every at in 1..result.size { result[at - 1].fewest <= result[at].fewest }
-  claim every at, window in result { is_window_of(part, at, window) }
+  claim are_windows_of(part, result)
 
   var windows = List<Window>(), floor = 1
   for done, size in part.sizes {

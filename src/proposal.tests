@@ -153,9 +153,12 @@ fn model_runs(sizes: [ModelSize], repeat: Int, edge: Int) -> List<List<Int>> {
 
 // A tie goes to the roomier count, starting from the largest size.
 fn model_proposal(sizes: [ModelSize], repeat: Int, edge: Int) -> List<Int> {
-  model_runs(sizes, repeat, edge)
-      .min_by(run => (model_cost(sizes, run), run.reversed().map(count => -count)))
+  runs = model_runs(sizes, repeat, edge)
+  best = runs.min_by(run => (model_cost(sizes, run), run.reversed().map(count => -count)))
     else panic("some run keeps the rules")
+  written = sizes.map(size => size.stitches)
+  is_improved = not runs.has(written) or model_faults(sizes, best) < model_faults(sizes, written)
+  if is_improved { best } else { written }
 }
 
 fn real_proposal(model: [ModelSize], repeat: pattern.Repeat, edge: pattern.Edge) -> List<Int> {

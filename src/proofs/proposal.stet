@@ -31,6 +31,12 @@ spec fn is_window_of(part: Part, at: Int, window: Window) -> Bool {
   }
 }
 
+spec fn are_windows_of(part: Part, windows: [Window]) -> Bool {
+  windows.size == part.sizes.size
+    and (every at in 1..windows.size { windows[at - 1].fewest <= windows[at].fewest })
+    and every at, window in windows { is_window_of(part, at, window) }
+}
+
 proof fn raising_is_right(part: Part, at: Int, floor: Int, own: Window) {
   require 0 <= at < part.sizes.size
   require is_floor(part, at, floor), holds_candidates(part.fabric, part.sizes[at], own)
@@ -214,5 +220,25 @@ proof fn nearest_run_has_nearest_counts(part: Part, counts: [Int], at: Int) {
     if distance(part.fabric, size, count) < distance(part.fabric, size, counts[at]) {
       a_step_is_nearer(part, counts, at, count)
     }
+  }
+}
+
+proof fn order_carries_down(counts: [Int], at: Int) {
+  require 0 <= at < counts.size
+  require every index in 1..counts.size { counts[index - 1] <= counts[index] }
+  claim every smaller in 0..at { counts[smaller] <= counts[at] }
+  decreases at
+
+  if at > 0 { order_carries_down(counts, at - 1) }
+}
+
+// A jump that shrinks is uneven, so the counts are in order, and none is tight for a smaller size.
+proof fn nothing_wrong_keeps_rules(part: Part, counts: [Int]) {
+  require has_nothing_wrong(part, counts)
+  claim keeps_rules(part, counts)
+
+  prove every at in 1..counts.size { counts[at - 1] <= counts[at] }
+  prove every at, count in counts { is_allowed(part, at, count) } by {
+    order_carries_down(counts, at)
   }
 }
