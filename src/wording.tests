@@ -31,6 +31,20 @@ test "a size that's held up by a smaller one says so" {
     == ["No count fits: nearest 30 (30.00) and 31 (31.00).", "Left roomy, so as not to shrink."]
 }
 
+test "a size that gets the farther of its two nearest counts says why" {
+  held_down = reviewed(plain, [sized(10.9, 0, 0, 11), sized(10, 0, 0.5, 10)])
+  expect count_line(held_down.proposed) == "10 (10)"
+  expect notes(held_down, 0) == [
+    "No count fits: nearest 10 (10.00) and 11 (11.00).",
+    "Left tight, so as not to outgrow the next size.",
+  ]
+
+  held_up = reviewed(plain, [sized(11, 0, 0, 11), sized(10.1, 0, 0, 10)])
+  expect count_line(held_up.proposed) == "11 (11)"
+  expect notes(held_up, 1)
+    == ["No count fits: nearest 10 (10.00) and 11 (11.00).", "Left roomy, so as not to shrink."]
+}
+
 test "a good count that's changed says why" {
   review = reviewed(plain, [sized(30, 2, 6, 34), sized(34, 2, 6, 36), sized(38, 2, 6, 42)])
   expect notes(review, 1) == ["36 fits, but 38 suits the other sizes better."]
