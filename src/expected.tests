@@ -89,8 +89,17 @@ pub fn notes_of(review: Review, at: Int) -> List<Text> {
     notes.push("No count fits: nearest {sides.join(" and ")}.")
   }
 
-  if proposed.miss > 0 and proposed.count != review.nearest[at]?.above {
-    notes.push("Left roomy, so as not to shrink.")
+  // A drawn band is well below 600 stitches.
+  counts = List.filled_by(600, repeats => (repeats + 1) * fabric.repeat + fabric.edge)
+  size = review.part.sizes[at]
+  if counts.any(count => fit.miss(fabric, size, count).abs() < proposed.miss.abs()) {
+    why = if proposed.miss > 0 {
+      "roomy, so as not to shrink"
+    } else {
+      "tight, so as not to outgrow the next size"
+    }
+
+    notes.push("Left {why}.")
   }
 
   if not written.is_in_pattern { notes.push("{written.count} breaks the repeat.") }

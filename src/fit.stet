@@ -66,6 +66,13 @@ pub spec fn distance(fabric: Fabric, size: GarmentSize, count: Int) -> Int {
   max(lacking, 0) + max(excess, 0)
 }
 
+pub spec fn has_nearer(fabric: Fabric, size: GarmentSize, count: Int) -> Bool {
+  any other: Int {
+    is_whole_repeats(fabric, other)
+      and distance(fabric, size, other) < distance(fabric, size, count)
+  }
+}
+
 // How far a count is outside the target band: below zero if it's tight, and zero if it fits.
 pub fn miss(fabric: Fabric, size: GarmentSize, count: Int) -> Length {
   claim (result < 0) == is_tight(fabric, size, count)

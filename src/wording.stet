@@ -77,6 +77,9 @@ pub fn gap_line(fabric: Fabric, grading: Grading) -> Text {
   grading.gaps.map(gap => span(fabric, gap)).join(", ")
 }
 
+const left_roomy = "Left roomy, so as not to shrink."
+const left_tight = "Left tight, so as not to outgrow the next size."
+
 // What the numbers in a size's row don't say by themselves.
 pub fn notes(review: Review, at: Int) -> List<Text> {
   require 0 <= at < review.part.sizes.size
@@ -84,6 +87,12 @@ pub fn notes(review: Review, at: Int) -> List<Text> {
   spec stitches = review.part.sizes[at].stitches
   claim result.has("{stitches} breaks the repeat.")
     == not fit.is_whole_repeats(review.part.fabric, stitches)
+
+  // Whenever some count is nearer the band than the proposed one, the row says why it wasn't used.
+  spec offered = review.proposed.sizes[at]
+  spec could_be_nearer = fit.has_nearer(review.part.fabric, review.part.sizes[at], offered.count)
+  claim result.has(left_roomy) == (could_be_nearer and offered.miss > 0)
+  claim result.has(left_tight) == (could_be_nearer and offered.miss < 0)
 
   fabric = review.part.fabric
   written = review.written.sizes[at]
@@ -98,7 +107,7 @@ pub fn notes(review: Review, at: Int) -> List<Text> {
     proposed.miss > 0
   }
 
-  if is_left_roomy { lines.push("Left roomy, so as not to shrink.") }
+  if is_left_roomy { lines.push(left_roomy) }
   if not written.is_in_pattern {
     lines.push("{written.count} breaks the repeat.")
   } else if written.miss == 0 and proposed.miss == 0 and proposed.count != written.count {
