@@ -46,4 +46,5 @@
   from the bands' middles. A tie goes to the roomier count, starting from the largest size. They're
   proposed unless rule 7 keeps the designer's, so a count that fits may still be changed.
 - A size that no count fits is still given one: the nearer of the two, unless the order of sizes
-  needs another.
+  needs another. Whenever a count nearer the band isn't used, the row says that the size was left
+  roomy or left tight, and why.

@@ -94,7 +94,8 @@ Proved of the findings that the chart and the table are made from, as written an
 - A body between the smallest and the largest is found uncovered exactly when no size gives it the
   desired ease. The gaps are in order, and none is empty or touches another.
 - The words chosen for a row have "fits", "tight", "loose", "No count fits" and "breaks the repeat"
-  exactly when that was found. Putting them on the row is only tested.
+  exactly when that was found, and "Left roomy" or "Left tight" exactly when some count is nearer the
+  band than the proposed one. Putting them on the row is only tested.
 
 Proved of saving: the command changes files only by saving its output, and saves to a path only after
 the system has said that it isn't the pattern file. That the system sees through another spelling, a
@@ -107,8 +108,8 @@ the file is read, and overflow and indexes at run time.
 Only tested:
 - Reading the file, including that generated patterns read back as they were written.
 - That the chart and the table show the findings, in the right places, totaled and rounded properly,
-  and the notes on a count that's left roomy or changed though it fits. Both are compared with the
-  findings on generated patterns.
+  and the note on a count that's changed though it fits. Both are compared with the findings on
+  generated patterns.
 - The choice among counts that are equally near the bands: by uneven jumps, room between sizes,
   changes, distance from the middles, and then roominess. It's compared with a search of every run of
   counts that keeps the rules, on patterns of up to four sizes.

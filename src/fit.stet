@@ -110,6 +110,17 @@ pub fn most_repeats(fabric: Fabric, size: GarmentSize) -> Int {
   max((stitches - fabric.edge).floor_div(fabric.repeat), 0)
 }
 
+// Whether some count of whole repeats is nearer the target band than this one.
+pub fn can_be_nearer(fabric: Fabric, size: GarmentSize, count: Int) -> Bool {
+  claim result == has_nearer(fabric, size, count)
+
+  least_not_tight = count_of(fabric, fewest_repeats(fabric, size))
+  most_not_loose = count_of(fabric, max(most_repeats(fabric, size), 1))
+  least_miss =
+    min(miss(fabric, size, least_not_tight).abs(), miss(fabric, size, most_not_loose).abs())
+  least_miss < miss(fabric, size, count).abs()
+}
+
 // The counts on either side of a band that none fits. There's no `below` if one repeat is too
 // loose.
 pub data Nearest { below: Int?, above: Int }

@@ -97,17 +97,13 @@ pub fn notes(review: Review, at: Int) -> List<Text> {
   fabric = review.part.fabric
   written = review.written.sizes[at]
   proposed = review.proposed.sizes[at]
-  nearest = review.nearest[at]
 
   var lines = List<Text>()
-  if nearest is some(counts) { lines.push(no_fit(fabric, counts)) }
-  is_left_roomy = if nearest is some(counts) {
-    proposed.count > counts.above
-  } else {
-    proposed.miss > 0
+  if review.nearest[at] is some(counts) { lines.push(no_fit(fabric, counts)) }
+  if fit.can_be_nearer(fabric, review.part.sizes[at], proposed.count) {
+    lines.push(if proposed.miss > 0 { left_roomy } else { left_tight })
   }
 
-  if is_left_roomy { lines.push(left_roomy) }
   if not written.is_in_pattern {
     lines.push("{written.count} breaks the repeat.")
   } else if written.miss == 0 and proposed.miss == 0 and proposed.count != written.count {
