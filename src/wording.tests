@@ -16,6 +16,13 @@ test "a miss too small to print is still a miss" {
     == ["<0.01 tight", "fits", "1.00 loose"]
 }
 
+test "a gap too narrow to print is still a gap" {
+  // Sixteen stitches to three inches, as nearly as a gauge can be written.
+  fabric = Fabric { gauge: 5.333, repeat: 16, edge: 0 }
+  review = reviewed(fabric, [sized(30, 2, 5, 176), sized(33, 2, 5, 192)])
+  expect tally(fabric, review.written) == "2 of 2 fit, 0 uneven jumps, 1 gap (<0.01 in)"
+}
+
 test "a size that no count fits says so, with the nearest counts" {
   review = reviewed(cables, [sized(1, 0, 0, 10), sized(36, 1.5, 2.5, 190)])
   expect notes(review, 0) == ["No count fits: nearest 10 (2.00), none smaller."]
