@@ -132,7 +132,9 @@ test "values at the ends of their ranges stay inside the picture" {
 
 fn chart_of_part(part: pattern.Part) -> Text { draw(Pattern { title: "Any", parts: [part] }) }
 
-fn content(element: Str) -> Text { element.trim_suffix("</text>").cut('>').1 else "" }
+fn content(element: Str) -> Text {
+  (element.trim_suffix("</text>").cut('>').1 else "").replace("&lt;", "<")
+}
 
 // Where the text of this size's row stands, which is 4.5 pixels below the row's middle.
 fn baseline(image: Str, name: Str) -> F64 {
@@ -147,9 +149,7 @@ fn words_at(image: Str, y: F64) -> List<Text> {
   image.lines()
     .filter(line => line.starts_with("<text") and number(line, "y") == y)
     .sorted_by(line => number(line, "x"))
-    .map(
-      line => content(line).replace("&lt;", "<") + if line.contains("warning") { "!" } else { "" }
-    )
+    .map(line => content(line) + if line.contains("warning") { "!" } else { "" })
 }
 
 test "the chart's words say what the review found, on each size's own row" (drawn: DrawnPart) {

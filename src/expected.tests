@@ -72,9 +72,12 @@ pub fn cells_of(fabric: Fabric, grading: Grading, at: Int) -> Cells {
 
 fn is_uneven(graded: Graded) -> Bool { graded.jump?.is_uneven else false }
 
+fn amount_text(fabric: Fabric, length: Length) -> Text {
+  if length < 5 * fabric.gauge.units { "<0.01" } else { length_text(fabric, length) }
+}
+
 fn verdict_text(fabric: Fabric, miss: Length) -> Text {
-  is_tiny = miss.abs() < 5 * fabric.gauge.units
-  amount: Text = if is_tiny { "<0.01" } else { length_text(fabric, miss.abs()) }
+  amount = amount_text(fabric, miss.abs())
   if miss < 0 { "{amount} tight" } else if miss > 0 { "{amount} loose" } else { "fits" }
 }
 
@@ -114,7 +117,7 @@ pub fn notes_of(review: Review, at: Int) -> List<Text> {
 pub fn tally_text(fabric: Fabric, grading: Grading) -> Text {
   fitting = grading.sizes.count(graded => graded.miss == 0)
   uneven = grading.sizes.count(graded => is_uneven(graded))
-  width = length_text(fabric, grading.gaps.sum(gap => gap.high - gap.low))
+  width = amount_text(fabric, grading.gaps.sum(gap => gap.high - gap.low))
   gaps: Text = match grading.gaps.size {
     0 => "no gaps"
     1 => "1 gap ({width} in)"

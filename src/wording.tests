@@ -23,6 +23,19 @@ test "a gap too narrow to print is still a gap" {
   expect tally(fabric, review.written) == "2 of 2 fit, 0 uneven jumps, 1 gap (<0.01 in)"
 }
 
+// Up to two hundredths of an inch.
+type Thousandths = Int where 1 <= it <= 20
+
+test "no miss or gap is given as zero, however small" (fabric: Fabric, thousandths: Thousandths) {
+  length = thousandths * fabric.gauge.units
+  amount: Text = if thousandths < 5 { "<0.01" } else { "0.0{(thousandths + 5) / 10}" }
+  graded = Graded { count: 1, miss: length, is_in_pattern: true, jump: none }
+  expect verdict(fabric, graded) == "{amount} loose"
+  expect verdict(fabric, Graded { ..graded, miss: -length }) == "{amount} tight"
+  expect tally(fabric, Grading { sizes: [graded], gaps: [Span { low: 0, high: length }] })
+    == "0 of 1 fit, 0 uneven jumps, 1 gap ({amount} in)"
+}
+
 test "a size that no count fits says so, with the nearest counts" {
   review = reviewed(cables, [sized(1, 0, 0, 10), sized(36, 1.5, 2.5, 190)])
   expect notes(review, 0) == ["No count fits: nearest 10 (2.00), none smaller."]
