@@ -37,7 +37,7 @@
 
 ## Other rules
 - Both ends of a target band count as fitting. Fit is judged exactly, and only what's printed is
-  rounded.
+  rounded. A miss or a total of gaps that would round to zero is given as "<0.01".
 - A count has at least one repeat. If even one repeat is too loose, there's no nearest count on the
   tight side, and the chart says so.
 - Among the counts that keep rules 1 to 3, the search finds those that have, in this order: the

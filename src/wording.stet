@@ -9,6 +9,12 @@ pub fn inches(fabric: Fabric, length: Length) -> Text {
   Hundredths.units(length).div(10 * fabric.gauge.units, :half_up).text()
 }
 
+// The size of a miss or a gap, which is never given as zero.
+fn amount(fabric: Fabric, length: Length) -> Text {
+  rounded = inches(fabric, length)
+  if rounded == "0.00" { "<0.01" } else { rounded }
+}
+
 pub fn signed_inches(fabric: Fabric, length: Length) -> Text {
   (if length < 0 { "-" } else { "+" }) + inches(fabric, length.abs())
 }
@@ -25,9 +31,7 @@ pub fn verdict(fabric: Fabric, graded: Graded) -> Text {
   claim result.ends_with(" loose") == (graded.miss > 0)
 
   if graded.miss == 0 { return "fits" }
-  rounded = inches(fabric, graded.miss.abs())
-  amount: Text = if rounded == "0.00" { "<0.01" } else { rounded }
-  "{amount} {if graded.miss < 0 { "tight" } else { "loose" }}"
+  "{amount(fabric, graded.miss.abs())} {if graded.miss < 0 { "tight" } else { "loose" }}"
 }
 
 // Says how the part is knitted, and its desired ease.
@@ -60,7 +64,7 @@ pub fn tally(fabric: Fabric, grading: Grading) -> Text {
   gaps: Text = if grading.gaps.is_empty() {
     "no gaps"
   } else {
-    "{grading.gaps.size.with_noun("gap", "gaps")} ({inches(fabric, width)} in)"
+    "{grading.gaps.size.with_noun("gap", "gaps")} ({amount(fabric, width)} in)"
   }
 
   "{fitting} of {grading.sizes.size} fit, {jumps}, {gaps}"
