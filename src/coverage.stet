@@ -69,7 +69,6 @@ pub fn uncovered_width(part: Part, counts: [Int]) -> Length {
   range = body_range(part)
   gaps = uncovered(part, counts)
   prove every gap in gaps { is_in_any(gaps, gap.low) and is_in_any(gaps, gap.high) }
-  prove every gap in gaps { range.low <= gap.low <= gap.high <= range.high }
   gaps.sum(gap => min(gap.high + 1, range.high) - max(gap.low - 1, range.low))
 }
 

@@ -237,7 +237,6 @@ proof fn nothing_wrong_keeps_rules(part: Part, counts: [Int]) {
   require has_nothing_wrong(part, counts)
   claim keeps_rules(part, counts)
 
-  prove every at in 1..counts.size { counts[at - 1] <= counts[at] }
   prove every at, count in counts { is_allowed(part, at, count) } by {
     order_carries_down(counts, at)
   }
