@@ -14,7 +14,10 @@
   doesn't: it narrows the room between neighboring sizes. Where ease varies by size, that can differ
   from the uncovered bodies. Rule 7 protects counts that need no correction, but once one does, the
   proposal may change more counts, or leave a wider gap, than it had to. Counting every size would
-  take a slower and more intricate search.
+  take a slower and more intricate search. To see it, take a gauge and a repeat of 4, bodies
+  30 33 36 38 40, least ease 0 0 0 2.5 4, most ease 2 3.5 2 3 11, and stitches 124 136 144 164 185.
+  Changing 185 to 184 would leave nothing wrong, but the proposal changes four counts and leaves a
+  half-inch gap.
 - **What is an uneven jump?** Here, one that shrinks, or that differs from the jump between the
   middles of the two target bands by more than a third of that jump and by more than half an inch.
 - **What is an uncovered body size?** Here, a measurement between the smallest and the largest body

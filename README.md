@@ -94,8 +94,8 @@ Proved of the findings that the chart and the table are made from, as written an
 - A body between the smallest and the largest is found uncovered exactly when no size gives it the
   desired ease. The gaps are in order, and none is empty or touches another.
 - The words chosen for a row have "fits", "tight", "loose", "No count fits" and "breaks the repeat"
-  exactly when that was found, and "Left roomy" or "Left tight" exactly when some count is nearer the
-  band than the proposed one. Putting them on the row is only tested.
+  exactly when that was found, and "Left roomy" or "Left tight" exactly when some count is nearer
+  the band than the proposed one. Putting them on the row is only tested.
 
 Proved of saving: the command changes files only by saving its output, and saves to a path only after
 the system has said that it isn't the pattern file. That the system sees through another spelling, a

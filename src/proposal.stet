@@ -124,6 +124,7 @@ fn search(part: Part, windows: [Window]) -> List<Int> {
   counts
 }
 
+// Whether the counts are in order, and each is a number of repeats that its window has.
 fn is_in_windows(part: Part, windows: [Window], counts: [Int]) -> Bool {
   proved require are_windows_of(part, windows) and counts.size == windows.size
   claim result == keeps_rules(part, counts)
