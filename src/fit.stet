@@ -17,8 +17,6 @@ pub fn length_of(fabric: Fabric, inches: Inches) -> Length { inches.units * fabr
 
 pub fn finished(count: Int) -> Length { count * one_stitch }
 
-pub fn count_of(fabric: Fabric, repeats: Int) -> Int { repeats * fabric.repeat + fabric.edge }
-
 pub fn is_in_pattern(fabric: Fabric, count: Int) -> Bool {
   claim result == is_whole_repeats(fabric, count)
   claim result == any repeats: Int { repeats >= 1 and count == stitches_in(fabric, repeats) }
@@ -28,6 +26,29 @@ pub fn is_in_pattern(fabric: Fabric, count: Int) -> Bool {
   }
 
   count > fabric.edge and (count - fabric.edge) % fabric.repeat == 0
+}
+
+// The least count of whole repeats that has at least this many stitches.
+pub fn round_up(fabric: Fabric, stitches: Int) -> Int {
+  claim is_whole_repeats(fabric, result) and result >= stitches
+  claim every count: Int {
+    if is_whole_repeats(fabric, count) and count >= stitches { result <= count }
+  }
+
+  max((stitches - fabric.edge).ceil_div(fabric.repeat), 1) * fabric.repeat + fabric.edge
+}
+
+// The greatest count of whole repeats that has at most this many stitches, if there is one.
+fn round_down(fabric: Fabric, stitches: Int) -> Int? {
+  claim if result is some(most) { is_whole_repeats(fabric, most) and most <= stitches }
+  claim every count: Int {
+    if is_whole_repeats(fabric, count) and count <= stitches {
+      result is some(most) and count <= most
+    }
+  }
+
+  repeats = (stitches - fabric.edge).floor_div(fabric.repeat)
+  if repeats >= 1 { repeats * fabric.repeat + fabric.edge } else { none }
 }
 
 pub fn target_band(fabric: Fabric, size: GarmentSize) -> Span {
@@ -84,40 +105,35 @@ pub fn miss(fabric: Fabric, size: GarmentSize, count: Int) -> Length {
   if length < band.low { length - band.low } else { max(length - band.high, 0) }
 }
 
-// The fewest repeats that aren't too tight.
-pub fn fewest_repeats(fabric: Fabric, size: GarmentSize) -> Int {
-  claim result >= 1
-  claim every repeats: Int {
-    if repeats >= 1 {
-      is_tight(fabric, size, stitches_in(fabric, repeats)) == (repeats < result)
-    }
+// The least count of whole repeats that isn't too tight.
+pub fn least_not_tight(fabric: Fabric, size: GarmentSize) -> Int {
+  claim is_whole_repeats(fabric, result)
+  claim every count: Int {
+    if is_whole_repeats(fabric, count) { is_tight(fabric, size, count) == (count < result) }
   }
 
-  stitches = target_band(fabric, size).low.ceil_div(one_stitch)
-  max((stitches - fabric.edge).ceil_div(fabric.repeat), 1)
+  round_up(fabric, target_band(fabric, size).low.ceil_div(one_stitch))
 }
 
-// The most repeats that aren't too loose, or 0 if even one is.
-pub fn most_repeats(fabric: Fabric, size: GarmentSize) -> Int {
-  claim result >= 0
-  claim every repeats: Int {
-    if repeats >= 1 {
-      is_loose(fabric, size, stitches_in(fabric, repeats)) == (repeats > result)
+// The greatest count of whole repeats that isn't too loose, or none if they all are.
+pub fn most_not_loose(fabric: Fabric, size: GarmentSize) -> Int? {
+  claim if result is some(most) { is_whole_repeats(fabric, most) }
+  claim every count: Int {
+    if is_whole_repeats(fabric, count) {
+      is_loose(fabric, size, count) == not (result is some(most) and count <= most)
     }
   }
 
-  stitches = target_band(fabric, size).high.floor_div(one_stitch)
-  max((stitches - fabric.edge).floor_div(fabric.repeat), 0)
+  round_down(fabric, target_band(fabric, size).high.floor_div(one_stitch))
 }
 
 // Whether some count of whole repeats is nearer the target band than this one.
 pub fn can_be_nearer(fabric: Fabric, size: GarmentSize, count: Int) -> Bool {
   claim result == has_nearer(fabric, size, count)
 
-  least_not_tight = count_of(fabric, fewest_repeats(fabric, size))
-  most_not_loose = count_of(fabric, max(most_repeats(fabric, size), 1))
-  least_miss =
-    min(miss(fabric, size, least_not_tight).abs(), miss(fabric, size, most_not_loose).abs())
+  least = least_not_tight(fabric, size)
+  most = most_not_loose(fabric, size) else least
+  least_miss = min(miss(fabric, size, least).abs(), miss(fabric, size, most).abs())
   least_miss < miss(fabric, size, count).abs()
 }
 
@@ -127,29 +143,28 @@ pub data Nearest { below: Int?, above: Int }
 
 // Returns none if some count fits the size.
 pub fn nearest_if_none_fits(fabric: Fabric, size: GarmentSize) -> Nearest? {
-  claim (result is none) == any repeats: Int {
-    repeats >= 1 and fits(fabric, size, stitches_in(fabric, repeats))
+  claim (result is none) == any count: Int {
+    is_whole_repeats(fabric, count) and fits(fabric, size, count)
   }
 
   claim if result is some(nearest) {
     is_whole_repeats(fabric, nearest.above) and is_loose(fabric, size, nearest.above)
   }
 
-  // The two are one repeat apart, so no count is nearer.
+  claim if result is some(nearest) and nearest.below is some(below) {
+    is_whole_repeats(fabric, below) and is_tight(fabric, size, below)
+  }
+
+  // No count lies between the two, so none is nearer.
   claim if result is some(nearest) {
-    if nearest.below is some(below) {
-      below == nearest.above - fabric.repeat
-        and is_whole_repeats(fabric, below)
-        and is_tight(fabric, size, below)
-    } else {
-      nearest.above == stitches_in(fabric, 1)
+    every count: Int {
+      if is_whole_repeats(fabric, count) and count < nearest.above {
+        nearest.below is some(below) and count <= below
+      }
     }
   }
 
-  fewest = fewest_repeats(fabric, size)
-  most = most_repeats(fabric, size)
-  prove if fewest <= most { fits(fabric, size, stitches_in(fabric, fewest)) }
-  if fewest <= most { return none }
-  below: Int? = if most >= 1 { count_of(fabric, most) } else { none }
-  Nearest { below, above: count_of(fabric, fewest) }
+  above = least_not_tight(fabric, size)
+  below = most_not_loose(fabric, size)
+  if below is some(most) and above <= most { none } else { Nearest { below, above } }
 }

@@ -28,3 +28,9 @@ test "a band below one repeat has no count on its tight side" {
 test "a count is in pattern if it's at least one whole repeat plus the edge" {
   expect [1, 2, 3, 8, 9, 10, 11, 16, 18].filter(count => is_in_pattern(cables, count)) == [10, 18]
 }
+
+test "stitches are rounded up or down to a count of at least one repeat" {
+  expect [-5, 0, 10, 11, 18].map(stitches => round_up(cables, stitches)) == [10, 10, 10, 18, 18]
+  expect [10, 17, 18].filter_map(stitches => round_down(cables, stitches)) == [10, 10, 18]
+  expect round_down(cables, each(-5, 2, 9)) is none
+}

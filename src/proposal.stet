@@ -1,18 +1,18 @@
 // Chooses a corrected count for every size of a part.
 //
-// Each size gets a window of acceptable numbers of repeats, and the windows alone keep the rules.
+// Each size gets a window of acceptable counts, and the windows alone keep the rules.
 // A search then finds the cheapest way up through them. Its costs only decide among acceptable
 // counts. The distance outside the bands is proved to come first, and the rest can be changed
 // freely. The designer keeps her own counts unless what the search finds has fewer faults.
 part proofs/proposal
 
 import ./coverage
-import ./fit { Length, distance, fits, is_loose, is_tight, is_whole_repeats, stitches_in }
+import ./fit { Length, distance, fits, is_loose, is_tight, is_whole_repeats }
 import ./jumps
 import ./pattern { Fabric, GarmentSize, Part }
 
-// Numbers of repeats, with both ends included.
-data Window { fewest: Int, most: Int } where 1 <= fewest <= most
+// The counts of whole repeats from `least` to `most`, with both ends included.
+data Window { least: Int, most: Int } where least <= most
 
 // Costs are compared field by field, so each only breaks ties in those above it.
 data Cost {
@@ -36,14 +36,17 @@ fn Cost.plus(self, other: Cost) -> Cost {
 }
 
 // A size's candidates are the counts that fit it, or if none does, the nearest on either side. A
-// tight count is one of them only if the next count up is loose, and the other way around.
+// tight count is one of them only if every larger count is loose, and the other way around.
 spec fn is_below_candidates(fabric: Fabric, size: GarmentSize, count: Int) -> Bool {
-  is_tight(fabric, size, count) and not is_loose(fabric, size, count + fabric.repeat)
+  is_tight(fabric, size, count) and any more: Int {
+    is_whole_repeats(fabric, more) and more > count and not is_loose(fabric, size, more)
+  }
 }
 
 spec fn is_above_candidates(fabric: Fabric, size: GarmentSize, count: Int) -> Bool {
-  fewer = count - fabric.repeat
-  is_loose(fabric, size, count) and fewer > fabric.edge and not is_tight(fabric, size, fewer)
+  is_loose(fabric, size, count) and any fewer: Int {
+    is_whole_repeats(fabric, fewer) and fewer < count and not is_tight(fabric, size, fewer)
+  }
 }
 
 spec fn is_below_a_smaller_size(part: Part, before: Int, count: Int) -> Bool {
@@ -58,7 +61,11 @@ spec fn is_allowed(part: Part, at: Int, count: Int) -> Bool {
   not is_below_candidates(part.fabric, size, count)
     and not is_below_a_smaller_size(part, at, count)
     and if is_above_candidates(part.fabric, size, count) {
-      is_below_a_smaller_size(part, at, count - part.fabric.repeat)
+      every fewer: Int {
+        if is_whole_repeats(part.fabric, fewer) and fewer < count {
+          is_below_a_smaller_size(part, at, fewer)
+        }
+      }
     }
 }
 
@@ -117,22 +124,21 @@ fn search(part: Part, windows: [Window]) -> List<Int> {
   claim keeps_rules(part, result)
   claim is_nearest_run(part, result)
 
-  costs = running_costs(part, windows)
-  chosen = cheapest_repeats(part, windows, costs)
-  counts = chosen.map(repeats => fit.count_of(part.fabric, repeats))
-  proof search_finds_nearest(part, windows, costs, chosen, counts)
+  rows = running_costs(part, windows)
+  chosen = cheapest_run(part, rows)
+  counts = chosen.map(choice => choice.count)
+  proof search_finds_nearest(part, windows, rows, chosen, counts)
   counts
 }
 
-// Whether the counts are in order, and each is a number of repeats that its window has.
+// Whether the counts are in order, and each is one that its window has.
 fn is_in_windows(part: Part, windows: [Window], counts: [Int]) -> Bool {
   proved require are_windows_of(part, windows) and counts.size == windows.size
   claim result == keeps_rules(part, counts)
 
   for at, count in counts {
     if not fit.is_in_pattern(part.fabric, count) { return false }
-    repeats = (count - part.fabric.edge) / part.fabric.repeat
-    if not windows[at].fewest <= repeats <= windows[at].most { return false }
+    if not windows[at].least <= count <= windows[at].most { return false }
     if at > 0 and count < counts[at - 1] { return false }
   }
 
@@ -167,9 +173,8 @@ fn faults(part: Part, counts: [Int]) -> Faults {
 // a smaller size.
 spec fn fits_if_it_can(part: Part, at: Int, proposed: Int) -> Bool {
   size = part.sizes.get(at) else return false
-  every repeats: Int {
-    count = stitches_in(part.fabric, repeats)
-    if repeats >= 1 and fits(part.fabric, size, count) {
+  every count: Int {
+    if is_whole_repeats(part.fabric, count) and fits(part.fabric, size, count) {
       not is_tight(part.fabric, size, proposed)
         and if is_big_enough(part, at, count) { fits(part.fabric, size, proposed) }
     }
@@ -209,116 +214,105 @@ spec fn has_nothing_wrong(part: Part, counts: [Int]) -> Bool {
 fn own_window(fabric: Fabric, size: GarmentSize) -> Window {
   claim holds_candidates(fabric, size, result)
 
-  fewest = fit.fewest_repeats(fabric, size)
-  most = fit.most_repeats(fabric, size)
-  if fewest <= most {
-    Window { fewest, most }
-  } else {
-    Window { fewest: max(most, 1), most: fewest }
-  }
+  least = fit.least_not_tight(fabric, size)
+  most = fit.most_not_loose(fabric, size) else least
+  Window { least: min(least, most), most: max(least, most) }
 }
 
 // Raises each size's own window as far as is needed to start no lower than the one before it.
 fn windows_for(part: Part) -> List<Window> {
   claim are_windows_of(part, result)
 
-  var windows = List<Window>(), floor = 1
+  var windows = List<Window>(), floor = fit.round_up(part.fabric, 0)
   for done, size in part.sizes {
-    invariant if done > 0 { floor == windows[done - 1].fewest }
+    invariant if done > 0 { floor == windows[done - 1].least }
 
     // The floor is the highest of the smaller sizes' least candidates.
     invariant is_floor(part, done, floor)
 
     own = own_window(part.fabric, size)
     proof raising_is_right(part, done, floor, own)
-    floor = max(floor, own.fewest)
-    windows.push(Window { fewest: floor, most: max(floor, own.most) })
+    floor = max(floor, own.least)
+    windows.push(Window { least: floor, most: max(floor, own.most) })
   }
 
   windows
 }
 
-// Picks the largest size's repeats first, and then each smaller size's to suit the one above it.
-fn cheapest_repeats(part: Part, windows: [Window], costs: [List<Cost>]) -> List<Int> {
-  proved require costs.size == windows.size == part.sizes.size
-  proved require every at in 1..windows.size { windows[at - 1].fewest <= windows[at].fewest }
-  claim result.size == windows.size
-  claim every at, window in windows { window.fewest <= result[at] <= window.most }
-  claim every at in 1..result.size { result[at - 1] <= result[at] }
-  claim every at, window in windows { is_least(window, costs[at], result.get(at + 1), result[at]) }
+// The counts in a window, smallest first.
+fn counts_in(fabric: Fabric, window: Window) -> List<Int> {
+  claim lists_window(fabric, window, result)
 
-  var chosen = List.filled(windows.size, 0)
-  for at in reverse 0..windows.size {
-    chosen[at] = cheapest_under(part, at, windows[at], costs[at], chosen.get(at + 1)).repeats
+  var counts = List<Int>(), count = fit.round_up(fabric, window.least)
+  while count <= window.most {
+    counts.push(count)
+    count = fit.round_up(fabric, count + 1)
+  }
+
+  counts
+}
+
+// A count for one size, and the least that this size and all the smaller ones then cost together.
+data Choice { count: Int, cost: Cost }
+
+// Picks the largest size's count first, and then each smaller size's to suit the one above it.
+fn cheapest_run(part: Part, rows: [List<Choice>]) -> List<Choice> {
+  proved require rows.size == part.sizes.size
+  proved require every row in rows { is_rising(row) }
+  claim result.size == rows.size
+  claim every at, row in rows { is_cheapest(row, result.get(at + 1)?.count, result[at]) }
+
+  var chosen = List.filled(rows.size, Choice { count: 0, cost: Cost {} })
+  for at in reverse 0..rows.size {
+    chosen[at] = cheapest_under(part, at, rows[at], chosen.get(at + 1)?.count)
   }
 
   chosen
 }
 
-// For each size, and each number of repeats in its window, the least that this size and all the
-// smaller ones can cost together.
-fn running_costs(part: Part, windows: [Window]) -> List<List<Cost>> {
+// A row for each size, with a choice for each count in its window.
+fn running_costs(part: Part, windows: [Window]) -> List<List<Choice>> {
   proved require windows.size == part.sizes.size
   claim is_table(part, windows, result, windows.size)
 
-  var costs = List<List<Cost>>()
+  var rows = List<List<Choice>>()
   for at, window in windows {
-    var row = List<Cost>()
-    for repeats in window.fewest..window.most + 1 {
-      invariant row.size == repeats - window.fewest
-      invariant every done in window.fewest..repeats {
-        is_entry(part, windows, costs, at, done, outside(window, row, done))
-      }
-
+    var row = List<Choice>()
+    for count in counts_in(part.fabric, window) {
       smaller = if at == 0 {
         Cost {}
       } else {
-        cheapest_under(part, at - 1, windows[at - 1], costs[at - 1], repeats).cost
+        cheapest_under(part, at - 1, rows[at - 1], count).cost
       }
 
-      row.push(smaller.plus(size_cost(part.fabric, part.sizes[at], repeats)))
+      row.push(Choice { count, cost: smaller.plus(size_cost(part.fabric, part.sizes[at], count)) })
     }
 
-    costs.push(row)
+    rows.push(row)
   }
 
-  costs
+  rows
 }
 
-data Choice { repeats: Int, cost: Cost }
+// The best count for one size, given that of the next size up if there is one. Its cost includes
+// the step to that size. A tie goes to the roomier count.
+fn cheapest_under(part: Part, at: Int, row: [Choice], next: Int?) -> Choice {
+  proved require is_rising(row)
+  claim is_cheapest(row, next, result)
 
-// The best repeats for one size, given those of the next size up if there is one. A tie goes to the
-// roomier count.
-fn cheapest_under(part: Part, at: Int, window: Window, costs: [Cost], next: Int?) -> Choice {
-  require if next is some(limit) { window.fewest <= limit }
-  claim window.fewest <= result.repeats <= window.most
-  claim if next is some(limit) { result.repeats <= limit }
-  claim is_least(window, costs, next, result.repeats)
-  claim result.cost.outside_bands == outside(window, costs, result.repeats)
-
-  most = min(window.most, next else window.most)
   var best: Choice? = none
-  for repeats in window.fewest..most + 1 {
-    invariant (best is none) == (repeats == window.fewest)
-    invariant if best is some(choice) {
-      window.fewest <= choice.repeats < repeats
-        and choice.cost.outside_bands == outside(window, costs, choice.repeats)
-        and every tried in window.fewest..repeats {
-          choice.cost.outside_bands <= outside(window, costs, tried)
-        }
-    }
-
-    step = if next is some(larger) { step_cost(part, at, repeats, larger) } else { Cost {} }
-    cost = costs[repeats - window.fewest].plus(step)
-    if best is some(choice) and choice.cost < cost { continue }
-    best = Choice { repeats, cost }
+  for choice in row {
+    if next is some(limit) and choice.count > limit { break }
+    step = if next is some(larger) { step_cost(part, at, choice.count, larger) } else { Cost {} }
+    cost = choice.cost.plus(step)
+    if best is some(so_far) and so_far.cost < cost { continue }
+    best = Choice { count: choice.count, cost }
   }
 
   best else panic("a window has a choice that's no larger than the next size's")
 }
 
-fn size_cost(fabric: Fabric, size: GarmentSize, repeats: Int) -> Cost {
-  count = fit.count_of(fabric, repeats)
+fn size_cost(fabric: Fabric, size: GarmentSize, count: Int) -> Cost {
   Cost {
     outside_bands: fit.miss(fabric, size, count).abs(),
     changed_counts: if count == size.stitches { 0 } else { 1 },
@@ -326,11 +320,9 @@ fn size_cost(fabric: Fabric, size: GarmentSize, repeats: Int) -> Cost {
   }
 }
 
-fn step_cost(part: Part, at: Int, repeats: Int, next_repeats: Int) -> Cost {
+fn step_cost(part: Part, at: Int, from_count: Int, to_count: Int) -> Cost {
   smaller = part.sizes[at]
   larger = part.sizes[at + 1]
-  from_count = fit.count_of(part.fabric, repeats)
-  to_count = fit.count_of(part.fabric, next_repeats)
   jump = jumps.jump(part.fabric, smaller, from_count, larger, to_count)
   gap = coverage.bodies_served(part.fabric, larger, to_count).low
     - coverage.bodies_served(part.fabric, smaller, from_count).high

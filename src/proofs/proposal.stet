@@ -2,20 +2,19 @@
 part of proposal
 
 spec fn holds_candidates(fabric: Fabric, size: GarmentSize, window: Window) -> Bool {
-  every repeats: Int {
-    count = stitches_in(fabric, repeats)
-    if repeats >= 1 {
-      is_below_candidates(fabric, size, count) == (repeats < window.fewest)
-        and is_above_candidates(fabric, size, count) == (repeats > window.most)
+  is_whole_repeats(fabric, window.least) and every count: Int {
+    if is_whole_repeats(fabric, count) {
+      is_below_candidates(fabric, size, count) == (count < window.least)
+        and is_above_candidates(fabric, size, count) == (count > window.most)
     }
   }
 }
 
-// `floor` is the fewest repeats that aren't below the candidates of any size before this one.
+// `floor` is the least count that isn't below the candidates of any size before this one.
 spec fn is_floor(part: Part, before: Int, floor: Int) -> Bool {
-  floor >= 1 and every repeats: Int {
-    if repeats >= 1 {
-      is_below_a_smaller_size(part, before, stitches_in(part.fabric, repeats)) == (repeats < floor)
+  is_whole_repeats(part.fabric, floor) and every count: Int {
+    if is_whole_repeats(part.fabric, count) {
+      is_below_a_smaller_size(part, before, count) == (count < floor)
     }
   }
 }
@@ -23,17 +22,16 @@ spec fn is_floor(part: Part, before: Int, floor: Int) -> Bool {
 // The window has every count that rule 3 allows this size, and no other.
 spec fn is_window_of(part: Part, at: Int, window: Window) -> Bool {
   opaque
-  every repeats: Int {
-    if repeats >= 1 {
-      is_allowed(part, at, stitches_in(part.fabric, repeats))
-        == (window.fewest <= repeats <= window.most)
+  every count: Int {
+    if is_whole_repeats(part.fabric, count) {
+      is_allowed(part, at, count) == (window.least <= count <= window.most)
     }
   }
 }
 
 spec fn are_windows_of(part: Part, windows: [Window]) -> Bool {
   windows.size == part.sizes.size
-    and (every at in 1..windows.size { windows[at - 1].fewest <= windows[at].fewest })
+    and (every at in 1..windows.size { windows[at - 1].least <= windows[at].least })
     and every at, window in windows { is_window_of(part, at, window) }
 }
 
@@ -41,128 +39,138 @@ proof fn raising_is_right(part: Part, at: Int, floor: Int, own: Window) {
   require 0 <= at < part.sizes.size
   require is_floor(part, at, floor), holds_candidates(part.fabric, part.sizes[at], own)
 
-  spec raised = max(floor, own.fewest)
+  spec raised = max(floor, own.least)
   claim is_floor(part, at + 1, raised)
   claim every window: Window {
-    if window.fewest == raised and window.most == max(raised, own.most) {
+    if window.least == raised and window.most == max(raised, own.most) {
       is_window_of(part, at, window)
     }
   }
 }
 
-// The distance that a row of the search's table has for this many repeats.
-spec fn outside(window: Window, row: [Cost], repeats: Int) -> Int {
-  cost = row.get(repeats - window.fewest) else return 0
-  cost.outside_bands
+spec fn lists_window(fabric: Fabric, window: Window, counts: [Int]) -> Bool {
+  (every at in 0..counts.size {
+    every later in at..counts.size { counts[at] <= counts[later] }
+  })
+    and every count: Int {
+      counts.has(count)
+        == (is_whole_repeats(fabric, count) and window.least <= count <= window.most)
+    }
 }
 
-// Of the repeats in the window that are no more than `next`, `chosen` has the least distance.
-spec fn is_least(window: Window, row: [Cost], next: Int?, chosen: Int) -> Bool {
-  window.fewest <= chosen <= window.most
-    and chosen <= (next else chosen)
-    and every other in window.fewest..window.most + 1 {
-      if other <= (next else other) { outside(window, row, chosen) <= outside(window, row, other) }
+spec fn is_rising(row: [Choice]) -> Bool {
+  every at in 0..row.size {
+    every later in at..row.size { row[at].count <= row[later].count }
+  }
+}
+
+// Of the choices in the row whose counts are no more than `next`, none has less distance.
+spec fn is_least(row: [Choice], next: Int?, chosen: Choice) -> Bool {
+  chosen.count <= (next else chosen.count) and every other in row {
+    if other.count <= (next else other.count) {
+      chosen.cost.outside_bands <= other.cost.outside_bands
     }
+  }
+}
+
+// The same, of a choice that has the count and the distance of one in the row.
+spec fn is_cheapest(row: [Choice], next: Int?, chosen: Choice) -> Bool {
+  is_least(row, next, chosen) and any entry in row {
+    entry.count == chosen.count and entry.cost.outside_bands == chosen.cost.outside_bands
+  }
 }
 
 // An entry is its own size's distance, plus the least entry that it can follow in the row before.
-spec fn is_entry(
-  part: Part,
-  windows: [Window],
-  costs: [List<Cost>],
-  at: Int,
-  repeats: Int,
-  entry: Int,
-) -> Bool {
+spec fn is_entry(part: Part, rows: [List<Choice>], at: Int, entry: Choice) -> Bool {
   size = part.sizes.get(at) else return false
-  own = distance(part.fabric, size, stitches_in(part.fabric, repeats))
-  if at == 0 { return entry == own }
-  window = windows.get(at - 1) else return false
-  row = costs.get(at - 1) else return false
-  any smaller: Int {
-    is_least(window, row, repeats, smaller) and entry == own + outside(window, row, smaller)
+  own = distance(part.fabric, size, entry.count)
+  if at == 0 { return entry.cost.outside_bands == own }
+  row = rows.get(at - 1) else return false
+  any smaller in row {
+    is_least(row, entry.count, smaller)
+      and entry.cost.outside_bands == own + smaller.cost.outside_bands
   }
 }
 
-spec fn is_table(part: Part, windows: [Window], costs: [List<Cost>], rows: Int) -> Bool {
-  costs.size == rows and rows <= windows.size and every at in 0..rows {
-    every repeats in windows[at].fewest..windows[at].most + 1 {
-      is_entry(part, windows, costs, at, repeats, outside(windows[at], costs[at], repeats))
-    }
+// The row has a choice for each count in the window, and no other.
+spec fn is_row_of(fabric: Fabric, window: Window, row: [Choice]) -> Bool {
+  is_rising(row) and every count: Int {
+    (any entry in row { entry.count == count })
+      == (is_whole_repeats(fabric, count) and window.least <= count <= window.most)
   }
 }
 
-spec fn repeats_in(fabric: Fabric, count: Int) -> Int { (count - fabric.edge) / fabric.repeat }
+spec fn is_table(part: Part, windows: [Window], rows: [List<Choice>], done: Int) -> Bool {
+  rows.size == done and done <= windows.size and every at in 0..done {
+    is_row_of(part.fabric, windows[at], rows[at])
+      and every entry in rows[at] { is_entry(part, rows, at, entry) }
+  }
+}
 
 // No run that keeps the rules is nearer the bands than the table says, up to any size.
 proof fn table_is_a_bound(
   part: Part,
   windows: [Window],
-  costs: [List<Cost>],
+  rows: [List<Choice>],
   others: [Int],
   at: Int,
 ) {
   require windows.size == part.sizes.size, 0 <= at < windows.size
   require every index, window in windows { is_window_of(part, index, window) }
-  require is_table(part, windows, costs, windows.size), keeps_rules(part, others)
-
-  spec repeats = repeats_in(part.fabric, others[at])
-  claim windows[at].fewest <= repeats <= windows[at].most
-  claim outside(windows[at], costs[at], repeats) <= total_distance(part, others, at + 1)
+  require is_table(part, windows, rows, windows.size), keeps_rules(part, others)
+  claim any entry in rows[at] {
+    entry.count == others[at] and entry.cost.outside_bands <= total_distance(part, others, at + 1)
+  }
 
   decreases at
 
-  prove repeats >= 1 and others[at] == stitches_in(part.fabric, repeats)
-  if at > 0 { table_is_a_bound(part, windows, costs, others, at - 1) }
+  if at > 0 { table_is_a_bound(part, windows, rows, others, at - 1) }
 }
 
 // The chosen run is just as near as the table says, up to any size.
 proof fn table_is_met(
   part: Part,
   windows: [Window],
-  costs: [List<Cost>],
-  chosen: [Int],
+  rows: [List<Choice>],
+  chosen: [Choice],
   counts: [Int],
   at: Int,
 ) {
   require windows.size == chosen.size == counts.size == part.sizes.size, 0 <= at < windows.size
-  require is_table(part, windows, costs, windows.size)
-  require every index, window in windows {
-    is_least(window, costs[index], chosen.get(index + 1), chosen[index])
+  require is_table(part, windows, rows, windows.size)
+  require every index, row in rows {
+    is_cheapest(row, chosen.get(index + 1)?.count, chosen[index])
   }
 
-  require every index, count in counts { count == stitches_in(part.fabric, chosen[index]) }
-  claim outside(windows[at], costs[at], chosen[at]) == total_distance(part, counts, at + 1)
+  require every index, count in counts { count == chosen[index].count }
+  claim chosen[at].cost.outside_bands == total_distance(part, counts, at + 1)
   decreases at
 
-  if at > 0 { table_is_met(part, windows, costs, chosen, counts, at - 1) }
+  if at > 0 { table_is_met(part, windows, rows, chosen, counts, at - 1) }
 }
 
 proof fn search_finds_nearest(
   part: Part,
   windows: [Window],
-  costs: [List<Cost>],
-  chosen: [Int],
+  rows: [List<Choice>],
+  chosen: [Choice],
   counts: [Int],
 ) {
   require windows.size == chosen.size == counts.size == part.sizes.size
   require every at, window in windows { is_window_of(part, at, window) }
-  require is_table(part, windows, costs, windows.size)
-  require every at, window in windows {
-    is_least(window, costs[at], chosen.get(at + 1), chosen[at])
-  }
-
-  require every at, count in counts { count == stitches_in(part.fabric, chosen[at]) }
+  require is_table(part, windows, rows, windows.size)
+  require every at, row in rows { is_cheapest(row, chosen.get(at + 1)?.count, chosen[at]) }
+  require every at, count in counts { count == chosen[at].count }
   claim is_nearest_run(part, counts)
 
   spec last = windows.size - 1
-  table_is_met(part, windows, costs, chosen, counts, last)
+  table_is_met(part, windows, rows, chosen, counts, last)
   prove every others: List<Int> {
     if keeps_rules(part, others) {
       total_distance(part, counts, counts.size) <= total_distance(part, others, others.size)
     }
   } by {
-    table_is_a_bound(part, windows, costs, others, last)
+    table_is_a_bound(part, windows, rows, others, last)
   }
 }
 
@@ -179,14 +187,8 @@ proof fn total_follows_one_change(part: Part, counts: [Int], at: Int, count: Int
   if sizes > 0 { total_follows_one_change(part, counts, at, count, sizes - 1) }
 }
 
-proof fn one_repeat_apart(fabric: Fabric, fewer: Int, more: Int) {
-  require is_whole_repeats(fabric, fewer), is_whole_repeats(fabric, more), fewer < more
-  claim fewer + fabric.repeat <= more
-  claim is_whole_repeats(fabric, fewer + fabric.repeat)
-    and is_whole_repeats(fabric, more - fabric.repeat)
-}
-
-// If a nearer count were in order, one repeat toward it would keep the rules, and be nearer too.
+// If a nearer count were in order, it or one between the two would keep the rules, and be nearer
+// too.
 proof fn a_step_is_nearer(part: Part, counts: [Int], at: Int, count: Int) {
   require keeps_rules(part, counts), 0 <= at < counts.size, is_whole_repeats(part.fabric, count)
   require (counts.get(at - 1) else count) <= count <= (counts.get(at + 1) else count)
@@ -195,15 +197,26 @@ proof fn a_step_is_nearer(part: Part, counts: [Int], at: Int, count: Int) {
 
   require distance(part.fabric, size, count) < distance(part.fabric, size, counts[at])
 
-  spec step = counts[at] + if count < counts[at] { -part.fabric.repeat } else { part.fabric.repeat }
-  claim keeps_rules(part, counts.with_item_at(at, step))
-  claim total_distance(part, counts.with_item_at(at, step), counts.size)
-    < total_distance(part, counts, counts.size)
+  claim not is_nearest_run(part, counts)
 
-  one_repeat_apart(part.fabric, min(count, counts[at]), max(count, counts[at]))
-  total_follows_one_change(part, counts, at, step, counts.size)
-  prove if at > 0 { is_allowed(part, at - 1, counts[at - 1]) }
-  prove not is_below_a_smaller_size(part, at, step)
+  decreases max(count - counts[at], counts[at] - count)
+
+  if is_allowed(part, at, count) {
+    total_follows_one_change(part, counts, at, count, counts.size)
+    prove keeps_rules(part, counts.with_item_at(at, count))
+  } else {
+    prove if at > 0 { is_allowed(part, at - 1, counts[at - 1]) }
+    prove not is_below_a_smaller_size(part, at, count)
+    prove every step: Int {
+      if is_whole_repeats(part.fabric, step)
+          and min(count, counts[at]) < step < max(count, counts[at])
+          and distance(part.fabric, size, step) < distance(part.fabric, size, counts[at]) {
+        not is_nearest_run(part, counts)
+      }
+    } by {
+      a_step_is_nearer(part, counts, at, step)
+    }
+  }
 }
 
 proof fn nearest_run_has_nearest_counts(part: Part, counts: [Int], at: Int) {
