@@ -2,7 +2,7 @@
 //
 // A count divided by a gauge is seldom an exact decimal, so nothing here divides by the gauge. A
 // Length is measured in millionths of a stitch instead, in which both counts and inches are whole.
-import ./pattern { Fabric, GarmentSize, Inches }
+import ./pattern { Edge, Fabric, GarmentSize, Inches }
 
 pub type Length = Int
 
@@ -17,15 +17,24 @@ pub fn length_of(fabric: Fabric, inches: Inches) -> Length { inches.units * fabr
 
 pub fn finished(count: Int) -> Length { count * one_stitch }
 
+// How a count is knitted.
+pub data Makeup { repeats: Int, edge: Edge }
+
+// Returns none if the count breaks the repeat.
+pub fn makeup_of(fabric: Fabric, count: Int) -> Makeup? {
+  claim (result is not none) == is_whole_repeats(fabric, count)
+  claim if result is some(makeup) { makeup.makes(fabric, count) }
+
+  edge =
+    try fabric.edges().first_where(each => count > each and (count - each) % fabric.repeat == 0)
+  Makeup { repeats: (count - edge) / fabric.repeat, edge }
+}
+
 pub fn is_in_pattern(fabric: Fabric, count: Int) -> Bool {
   claim result == is_whole_repeats(fabric, count)
-  claim result == any repeats: Int { repeats >= 1 and count == stitches_in(fabric, repeats) }
+  claim result == any makeup: Makeup { makeup.makes(fabric, count) }
 
-  prove if is_whole_repeats(fabric, count) {
-    count == stitches_in(fabric, (count - fabric.edge) / fabric.repeat)
-  }
-
-  count > fabric.edge and (count - fabric.edge) % fabric.repeat == 0
+  makeup_of(fabric, count) is not none
 }
 
 // The least count of whole repeats that has at least this many stitches.
@@ -35,7 +44,10 @@ pub fn round_up(fabric: Fabric, stitches: Int) -> Int {
     if is_whole_repeats(fabric, count) and count >= stitches { result <= count }
   }
 
-  max((stitches - fabric.edge).ceil_div(fabric.repeat), 1) * fabric.repeat + fabric.edge
+  fabric.edges()
+      .map(edge => max((stitches - edge).ceil_div(fabric.repeat), 1) * fabric.repeat + edge)
+      .min()
+    else panic("a fabric has an edge")
 }
 
 // The greatest count of whole repeats that has at most this many stitches, if there is one.
@@ -47,8 +59,10 @@ fn round_down(fabric: Fabric, stitches: Int) -> Int? {
     }
   }
 
-  repeats = (stitches - fabric.edge).floor_div(fabric.repeat)
-  if repeats >= 1 { repeats * fabric.repeat + fabric.edge } else { none }
+  fabric.edges()
+    .filter(edge => fabric.repeat + edge <= stitches)
+    .map(edge => (stitches - edge) / fabric.repeat * fabric.repeat + edge)
+    .max()
 }
 
 pub fn target_band(fabric: Fabric, size: GarmentSize) -> Span {
@@ -60,12 +74,20 @@ pub fn target_band(fabric: Fabric, size: GarmentSize) -> Span {
 
 // The terms that claims use, which share no code with the functions above. They compare
 // count / gauge with body + ease, with both sides multiplied by the gauge.
-pub spec fn stitches_in(fabric: Fabric, repeats: Int) -> Int {
-  repeats * fabric.repeat + fabric.edge
+pub spec fn is_whole_repeats(fabric: Fabric, count: Int) -> Bool {
+  opaque
+  has_edge(fabric, count, fabric.edge)
+    or any edge in fabric.other_edges { has_edge(fabric, count, edge) }
 }
 
-pub spec fn is_whole_repeats(fabric: Fabric, count: Int) -> Bool {
-  count - fabric.edge >= fabric.repeat and (count - fabric.edge) % fabric.repeat == 0
+pub spec fn has_edge(fabric: Fabric, count: Int, edge: Int) -> Bool {
+  count - edge >= fabric.repeat and (count - edge) % fabric.repeat == 0
+}
+
+pub spec fn Makeup.makes(self, fabric: Fabric, count: Int) -> Bool {
+  @repeats >= 1
+    and (@edge == fabric.edge or fabric.other_edges.has(@edge))
+    and @repeats * fabric.repeat + @edge == count
 }
 
 pub spec fn is_tight(fabric: Fabric, size: GarmentSize, count: Int) -> Bool {
@@ -137,7 +159,7 @@ pub fn can_be_nearer(fabric: Fabric, size: GarmentSize, count: Int) -> Bool {
   least_miss < miss(fabric, size, count).abs()
 }
 
-// The counts on either side of a band that none fits. There's no `below` if one repeat is too
+// The counts on either side of a band that none fits. There's no `below` if every count is too
 // loose.
 pub data Nearest { below: Int?, above: Int }
 

@@ -1,4 +1,4 @@
-import ./samples { cables, sized }
+import ./samples { cables, lace, sized }
 
 test "both ends of a band fit, and a stitch beyond them doesn't" {
   size = sized(36, 2, 4)
@@ -33,4 +33,23 @@ test "stitches are rounded up or down to a count of at least one repeat" {
   expect [-5, 0, 10, 11, 18].map(stitches => round_up(cables, stitches)) == [10, 10, 10, 18, 18]
   expect [10, 17, 18].filter_map(stitches => round_down(cables, stitches)) == [10, 10, 18]
   expect round_down(cables, each(-5, 2, 9)) is none
+}
+
+test "a count may have any allowed edge, but needs a whole repeat besides" {
+  expect List.filled_by(51, count => count).filter(count => is_in_pattern(lace, count))
+    == [20, 24, 30, 40, 44, 50]
+  expect makeup_of(lace, 50) == Makeup { repeats: 2, edge: 10 }
+}
+
+test "an edge as wide as the repeat isn't counted as one more repeat" {
+  fabric = Fabric { gauge: 5, repeat: 18, edge: 9, other_edges: [1, 18] }
+  expect makeup_of(fabric, 198) == Makeup { repeats: 10, edge: 18 }
+  expect makeup_of(fabric, 18) is none
+}
+
+test "the nearest counts may have any allowed edge" {
+  expect nearest_if_none_fits(lace, sized(7, 0, 0)) == Nearest { below: 24, above: 30 }
+  expect nearest_if_none_fits(lace, sized(8, 0, 1)) == Nearest { below: 30, above: 40 }
+  expect nearest_if_none_fits(lace, sized(4, 0, 0)) == Nearest { below: none, above: 20 }
+  expect nearest_if_none_fits(lace, sized(7, 0, 1)) is none
 }

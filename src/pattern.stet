@@ -10,7 +10,15 @@ pub type Count = Int where 1 <= it <= 1_000_000
 pub type Repeat = Int where 1 <= it <= 1000
 pub type Edge = Int where 0 <= it <= 1000
 
-pub data Fabric { gauge: Gauge, repeat: Repeat, edge: Edge }
+// Any size may have one of the other edges instead of the usual one. They're listed rising, and no
+// two edges are a whole repeat apart or more, so a count can be made in only one way.
+pub data Fabric { gauge: Gauge, repeat: Repeat, edge: Edge, other_edges: List<Edge> = [] }
+  where (every at in 1..other_edges.size { other_edges[at - 1] < other_edges[at] })
+    and every one in other_edges {
+      0 < (one - edge).abs() < repeat and every other in other_edges { one - other < repeat }
+    }
+
+pub fn Fabric.edges(self) -> List<Edge> { @other_edges + [@edge] }
 
 // One size of one part, such as the medium's chest.
 pub data GarmentSize { name: Text, body: Body, least_ease: Ease, most_ease: Ease, stitches: Count }

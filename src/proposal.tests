@@ -1,5 +1,5 @@
 import ./pattern { Sizes }
-import ./samples { cables, plain, sized }
+import ./samples { cables, lace, plain, sized }
 
 fn proposed(fabric: Fabric, sizes: Sizes) -> List<Int> {
   propose(Part { kind: :chest, fabric, sizes })
@@ -64,6 +64,10 @@ test "a size is never taken below its candidates, however many larger sizes that
 
 test "a size is never taken above its candidates, however many smaller sizes that would help" {
   expect proposed(plain, [sized(10.9, 0, 0), sized(10.9, 0, 0), sized(9.9, 0, 0)]) == [10, 10, 10]
+}
+
+test "a size takes another edge to fit, or to come nearer its band" {
+  expect proposed(lace, [sized(12, 0, 1, 44), sized(17, 0, 0.25, 64)]) == [50, 70]
 }
 
 // The model works in whole stitches, at four to the inch, and tries every run of counts.

@@ -14,7 +14,7 @@ data Section { kind: PartKind?, line: Int?, entries: Map<Text, Entry> = Map() }
 const top_keys: List<Text> = ["title", "gauge", "sizes"]
 
 const part_keys: List<Text> = [
-  "gauge", "repeat", "edge", "least ease", "most ease", "body", "stitches",
+  "gauge", "repeat", "edge", "other edges", "least ease", "most ease", "body", "stitches",
 ]
 
 pub fn read_pattern(text: Str) -> Pattern {
@@ -124,9 +124,26 @@ fn read_fabric(section: Section, main_gauge: Gauge) -> Fabric {
   entry = section.required("repeat")
   repeat =
     Repeat.of(entry.whole(entry.value)) else fail entry.out_of_range(entry.value, "1 to 1000")
-  edges = section.entries.get("edge") else return Fabric { gauge, repeat, edge: 0 }
-  edge = Edge.of(edges.whole(edges.value)) else fail edges.out_of_range(edges.value, "0 to 1000")
-  Fabric { gauge, repeat, edge }
+  edge: Edge = if section.entries.get("edge") is some(usual) { usual.edge(usual.value) } else { 0 }
+  others = section.entries.get("other edges") else return Fabric { gauge, repeat, edge }
+  Fabric { gauge, repeat, edge, other_edges: read_other_edges(others, repeat, edge) }
+}
+
+fn read_other_edges(entry: Entry, repeat: Repeat, usual: Edge) -> List<Edge> {
+  edges = entry.words().map(word => entry.edge(word)).sorted()
+  if edges.is_empty() { fail entry.mistake("there has to be at least one") }
+  for at, edge in edges {
+    if edge == usual { fail entry.mistake("{edge} is the usual edge") }
+    if at > 0 and edge == edges[at - 1] { fail entry.mistake("{edge} is there twice") }
+  }
+
+  narrowest = min(edges[0], usual)
+  widest = max(edges[edges.size - 1], usual)
+  if widest - narrowest >= repeat {
+    fail entry.mistake("edges of {narrowest} and {widest} are a whole repeat or more apart")
+  }
+
+  edges
 }
 
 // Commas and parentheses count as spaces, so that "170 (186, 202)" can be pasted from a pattern.
@@ -158,6 +175,10 @@ fn Entry.body(self, word: Str) -> Body {
 
 fn Entry.ease(self, word: Str) -> Ease {
   Ease.of(@decimal<Inches>(word)) else fail @out_of_range(word, "-50 to 50")
+}
+
+fn Entry.edge(self, word: Str) -> Edge {
+  Edge.of(@whole(word)) else fail @out_of_range(word, "0 to 1000")
 }
 
 fn Entry.count(self, word: Str) -> Count {

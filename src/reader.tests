@@ -68,6 +68,38 @@ test complaint {
   "178", "0"                         => "12: stitches: 0 is outside the range 1 to 1000000"
 }
 
+test "other edges are listed in any order, before or after the usual one" {
+  lines = each("edge: 2\nother edges: 7, 0 (3)", "Other Edges: 0 3 7\nedge: 2")
+  expect read_pattern(small_file.replace("edge: 2", lines)).parts[0].fabric
+    == Fabric { gauge: 5, repeat: 8, edge: 2, other_edges: [0, 3, 7] }
+}
+
+// The chest has a repeat of 8.
+fn edges_complaint(usual: Int, others: Str) -> Text {
+  complaint("edge: 2", "other edges: {others}\nedge: {usual}")
+}
+
+test edges_complaint {
+  2, ""       => "8: other edges: there's nothing after the colon"
+  2, "( , )"  => "8: other edges: there has to be at least one"
+  2, "3 1.5"  => `8: other edges: "1.5" isn't a whole number`
+  2, "3 -1"   => "8: other edges: -1 is outside the range 0 to 1000"
+  999, "1001" => "8: other edges: 1001 is outside the range 0 to 1000"
+  999, "1000" => "accepted"
+  2, "5 3 05" => "8: other edges: 5 is there twice"
+  2, "5 2"    => "8: other edges: 2 is the usual edge"
+  2, "9"      => "accepted"
+  2, "10"     => "8: other edges: edges of 2 and 10 are a whole repeat or more apart"
+  9, "2"      => "accepted"
+  9, "1"      => "8: other edges: edges of 1 and 9 are a whole repeat or more apart"
+  5, "9 2"    => "accepted"
+  5, "9 1"    => "8: other edges: edges of 1 and 9 are a whole repeat or more apart"
+}
+
+test "an edge that's left out is 0, which the other edges can't be" {
+  expect complaint("edge: 2", "other edges: 0") == "8: other edges: 0 is the usual edge"
+}
+
 test "all three parts are needed" {
   expect read_pattern(small_file.cut_text("[neck]").0) fails Mistake {
     line: none,
@@ -79,11 +111,13 @@ test "all three parts are needed" {
 type Rows = List<[GarmentSize; 3]> where 1 <= it.size <= 12
 
 fn written_out(part: Part) -> Text {
+  others = part.fabric.other_edges.reversed().map(edge => "{edge}")
   """
     [{part.kind.name}]
     gauge: {part.fabric.gauge}
     repeat: {part.fabric.repeat}
     edge: {part.fabric.edge}
+    {if others.is_empty() { "#" } else { "other edges:" }} {others.join(" ")}
     least ease: {part.sizes.map(size => "{size.least_ease}").join(" ")}
     most ease: {part.sizes.map(size => "{size.most_ease}").join(" ")}
     body: {part.sizes.map(size => "{size.body}").join(" ")}

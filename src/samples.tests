@@ -4,6 +4,9 @@ import ./pattern { Body, Count, Ease, Fabric, GarmentSize }
 // Five stitches to the inch, in counts of 10, 18, 26 and so on.
 pub const cables = Fabric { gauge: 5, repeat: 8, edge: 2 }
 
+// Four stitches to the inch, in counts of 20, 24, 30, then 40, 44, 50 and so on.
+pub const lace = Fabric { gauge: 4, repeat: 20, edge: 4, other_edges: [0, 10] }
+
 // One stitch to the inch, so that a count is also a measurement.
 pub const plain = Fabric { gauge: 1, repeat: 1, edge: 0 }
 
