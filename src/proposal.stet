@@ -18,6 +18,7 @@ data Window { least: Int, most: Int } where least <= most
 data Cost {
   outside_bands: Length = 0,
   uneven_jumps: Int = 0,
+  new_edges: Int = 0,  // Changed counts that have another edge than the usual one.
   between_sizes: Length = 0,
   changed_counts: Int = 0,
   off_center: Length = 0,
@@ -29,6 +30,7 @@ fn Cost.plus(self, other: Cost) -> Cost {
   Cost {
     outside_bands: @outside_bands + other.outside_bands,
     uneven_jumps: @uneven_jumps + other.uneven_jumps,
+    new_edges: @new_edges + other.new_edges,
     between_sizes: @between_sizes + other.between_sizes,
     changed_counts: @changed_counts + other.changed_counts,
     off_center: @off_center + other.off_center,
@@ -313,9 +315,12 @@ fn cheapest_under(part: Part, at: Int, row: [Choice], next: Int?) -> Choice {
 }
 
 fn size_cost(fabric: Fabric, size: GarmentSize, count: Int) -> Cost {
+  is_changed = count != size.stitches
+  has_usual_edge = (count - fabric.edge) % fabric.repeat == 0
   Cost {
     outside_bands: fit.miss(fabric, size, count).abs(),
-    changed_counts: if count == size.stitches { 0 } else { 1 },
+    new_edges: if is_changed and not has_usual_edge { 1 } else { 0 },
+    changed_counts: if is_changed { 1 } else { 0 },
     off_center: (2 * fit.finished(count) - jumps.twice_middle(fabric, size)).abs(),
   }
 }

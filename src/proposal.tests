@@ -70,6 +70,20 @@ test "a size takes another edge to fit, or to come nearer its band" {
   expect proposed(lace, [sized(12, 0, 1, 44), sized(17, 0, 0.25, 64)]) == [50, 70]
 }
 
+test "a size takes another edge to even out a jump" {
+  fabric = Fabric { gauge: 4, repeat: 8, edge: 0, other_edges: [4] }
+  expect proposed(fabric, [sized(10, 1, 2, 48), sized(11, 1, 2, 48), sized(12, 1, 2, 56)])
+    == [48, 52, 56]
+}
+
+test "a size doesn't take another edge just to narrow a gap, but keeps one that was written" {
+  fabric = Fabric { gauge: 4, repeat: 16, edge: 0, other_edges: [4, 8, 12] }
+  expect proposed(fabric, [sized(32, 2, 5, 144), sized(36, 2, 5, 160), sized(39, 2, 5, 177)])
+    == [144, 160, 176]
+  expect proposed(fabric, [sized(32, 2, 5, 148), sized(36, 2, 5, 160), sized(39, 2, 5, 177)])
+    == [148, 160, 176]
+}
+
 // The model works in whole stitches, at four to the inch, and tries every run of counts.
 type Small = Int where 0 <= it <= 7
 type SmallRepeat = Int where 2 <= it <= 5
@@ -135,10 +149,19 @@ fn model_allows(sizes: [ModelSize], counts: [Int], at: Int, count: Int) -> Bool 
   }
 }
 
-// Every run of counts that keeps rules 1 to 3.
-fn model_runs(sizes: [ModelSize], repeat: Int, edge: Int) -> List<List<Int>> {
+// The counts that have one of these edges, smallest first, to beyond the highest band.
+fn model_counts(sizes: [ModelSize], repeat: Int, edges: [pattern.Edge]) -> List<Int> {
   highest = sizes.map(size => size.high).max() else panic("there's a size")
-  counts = List.filled_by(highest / repeat + 1, repeats => (repeats + 1) * repeat + edge)
+  edges
+    .flat_map(
+      edge => List.filled_by(highest / repeat + 1, repeats => (repeats + 1) * repeat + edge)
+    )
+    .sorted()
+}
+
+// Every run of counts that keeps rules 1 to 3.
+fn model_runs(sizes: [ModelSize], fabric: Fabric) -> List<List<Int>> {
+  counts = model_counts(sizes, fabric.repeat, fabric.other_edges + [fabric.edge])
   var runs: List<List<Int>> = [[]]
   for at in 0..sizes.size {
     allowed = counts.filter(count => model_allows(sizes, counts, at, count))
@@ -156,16 +179,28 @@ fn model_runs(sizes: [ModelSize], repeat: Int, edge: Int) -> List<List<Int>> {
 }
 
 // A tie goes to the roomier count, starting from the largest size.
-fn model_proposal(sizes: [ModelSize], repeat: Int, edge: Int) -> List<Int> {
-  runs = model_runs(sizes, repeat, edge)
-  best = runs.min_by(run => (model_cost(sizes, run), run.reversed().map(count => -count)))
-    else panic("some run keeps the rules")
+fn model_proposal(sizes: [ModelSize], fabric: Fabric) -> List<Int> {
+  runs = model_runs(sizes, fabric)
+  interrupted = model_counts(sizes, fabric.repeat, fabric.other_edges)
+  best = runs.min_by(run => {
+    (outside, uneven, between, changed, off_center) = model_cost(sizes, run)
+    var new_edges = 0
+    for at, count in run {
+      if count != sizes[at].stitches and interrupted.has(count) { new_edges += 1 }
+    }
+
+    (
+      (outside, uneven, new_edges, between, changed, off_center),
+      run.reversed().map(count => -count),
+    )
+  }) else panic("some run keeps the rules")
+
   written = sizes.map(size => size.stitches)
   is_improved = not runs.has(written) or model_faults(sizes, best) < model_faults(sizes, written)
   if is_improved { best } else { written }
 }
 
-fn real_proposal(model: [ModelSize], repeat: pattern.Repeat, edge: pattern.Edge) -> List<Int> {
+fn real_proposal(model: [ModelSize], fabric: Fabric) -> List<Int> {
   sizes = model.map(
     size => sized(
       quarters(size.body),
@@ -174,7 +209,7 @@ fn real_proposal(model: [ModelSize], repeat: pattern.Repeat, edge: pattern.Edge)
       size.stitches,
     )
   )
-  proposed(Fabric { gauge: 4, repeat, edge }, sizes)
+  proposed(fabric, sizes)
 }
 
 fn model_sizes(drawn: [Drawn], is_rising: Bool) -> List<ModelSize> {
@@ -194,8 +229,9 @@ test "the proposal is the best run of counts that keeps the rules" (
   edge: Small,
   is_rising: Bool,
 ) {
+  fabric = Fabric { gauge: 4, repeat, edge }
   model = model_sizes(drawn, is_rising)
-  expect real_proposal(model, repeat, edge) == model_proposal(model, repeat, edge)
+  expect real_proposal(model, fabric) == model_proposal(model, fabric)
 }
 
 test "counts that keep the rules are only changed for the better" (
@@ -204,20 +240,25 @@ test "counts that keep the rules are only changed for the better" (
   edge: Small,
   is_rising: Bool,
 ) {
+  fabric = Fabric { gauge: 4, repeat, edge }
   sizes = model_sizes(drawn, is_rising)
-  for written in model_runs(sizes, repeat, edge) {
+  for written in model_runs(sizes, fabric) {
     model = List.filled_by(sizes.size, at => ModelSize { ..sizes[at], stitches: written[at] })
-    offered = real_proposal(model, repeat, edge)
+    offered = real_proposal(model, fabric)
     if offered != written {
       expect model_faults(model, offered) < model_faults(model, written)
     }
 
-    expect offered == model_proposal(model, repeat, edge)
+    expect offered == model_proposal(model, fabric)
   }
 }
 
 // Generated sizes seldom have narrow bands that fall, which is where rule 3 matters.
 test "the proposal is the best run for every three bands across three repeats" {
+  fabric = each(
+    Fabric { gauge: 4, repeat: 4, edge: 1 },
+    Fabric { gauge: 4, repeat: 5, edge: 1, other_edges: [0] },
+  )
   var choices = List<ModelSize>()
   for low in 4..=13 {
     for width in [0, 4] {
@@ -229,8 +270,67 @@ test "the proposal is the best run for every three bands across three repeats" {
     for medium in choices {
       for large in choices {
         model = [small, medium, large]
-        expect (model, real_proposal(model, 4, 1)) == (model, model_proposal(model, 4, 1))
+        expect (model, real_proposal(model, fabric)) == (model, model_proposal(model, fabric))
       }
+    }
+  }
+}
+
+// Each of `others` that's true allows one of the edges from `narrowest` up, within one repeat.
+data DrawnFabric { repeat: Small, narrowest: Small, usual: Small, others: [Bool; 9] }
+
+fn DrawnFabric.fabric(self) -> Fabric {
+  repeat = 2 + @repeat
+  edge = @narrowest + @usual % repeat
+  var other_edges = List<pattern.Edge>()
+  for at in 0..repeat {
+    if @others[at] and @narrowest + at != edge { other_edges.push(@narrowest + at) }
+  }
+
+  Fabric { gauge: 4, repeat, edge, other_edges }
+}
+
+test "with other edges, the proposal is the best run, whether or not the counts keep the rules" (
+  drawn: FewSizes,
+  drawn_fabric: DrawnFabric,
+  is_rising: Bool,
+  pick: u16,
+) {
+  fabric = drawn_fabric.fabric()
+  sizes = model_sizes(drawn, is_rising)
+  expect real_proposal(sizes, fabric) == model_proposal(sizes, fabric)
+
+  runs = model_runs(sizes, fabric)
+  written = runs[Int(pick) % runs.size]
+  model = List.filled_by(sizes.size, at => ModelSize { ..sizes[at], stitches: written[at] })
+  expect real_proposal(model, fabric) == model_proposal(model, fabric)
+}
+
+type ManySizes = List<Drawn> where 1 <= it.size <= 12
+
+test "if the bands never go down, one more edge leaves no size farther from its band" (
+  drawn: ManySizes,
+  drawn_fabric: DrawnFabric,
+) {
+  var model = List<ModelSize>(), low = 4, high = 4
+  for each in drawn {
+    low += each.body
+    high = max(high, low + each.band_width / 2)
+    model.push(ModelSize {
+      body: low + 3 - each.least_ease % 4,
+      low,
+      high,
+      stitches: low + each.stitches,
+    })
+  }
+
+  fabric = drawn_fabric.fabric()
+  after = real_proposal(model, fabric)
+  for edge in fabric.other_edges {
+    fewer = Fabric { ..fabric, other_edges: fabric.other_edges.filter(other => other != edge) }
+    before = real_proposal(model, fewer)
+    for at, size in model {
+      expect model_cost([size], [after[at]]).0 <= model_cost([size], [before[at]]).0
     }
   }
 }
