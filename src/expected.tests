@@ -6,15 +6,23 @@ import ./review { Graded, Grading, Review }
 
 pub data DrawnSize { body: u16, least_ease: u16, band_width: u16, stitches: u8 }
 pub type DrawnSizes = List<DrawnSize> where 1 <= it.size <= 6
-pub data DrawnPart { gauge: u16, repeat: u8, edge: u8, sizes: DrawnSizes }
+pub data DrawnPart { gauge: u16, repeat: u8, edge: u8, other_edges: u16?, sizes: DrawnSizes }
 
 // The part is small enough for a quick search, with counts close enough to fit, miss and shrink.
 pub fn DrawnPart.part(self) -> Part {
-  fabric = Fabric {
-    gauge: PerInch.units(2000 + Int(@gauge) % 9000),
-    repeat: 1 + Int(@repeat) % 12,
-    edge: Int(@edge) % 5,
+  repeat = 1 + Int(@repeat) % 12
+  edge = Int(@edge) % 5
+
+  // Each bit allows one edge, from 2 below the usual one if the repeat has room for that.
+  narrowest = max(edge - min(2, repeat - 1), 0)
+  var other_edges = List<pattern.Edge>()
+  for at in 0..repeat {
+    if @other_edges is some(bits) and ((Int(bits) >> at) & 1) == 1 and narrowest + at != edge {
+      other_edges.push(narrowest + at)
+    }
   }
+
+  fabric = Fabric { gauge: PerInch.units(2000 + Int(@gauge) % 9000), repeat, edge, other_edges }
 
   var sizes = List<GarmentSize>()
   for at, size in @sizes {
@@ -93,7 +101,9 @@ pub fn notes_of(review: Review, at: Int) -> List<Text> {
   }
 
   // A drawn band is well below 600 stitches.
-  counts = List.filled_by(600, repeats => (repeats + 1) * fabric.repeat + fabric.edge)
+  counts = (fabric.other_edges + [fabric.edge]).flat_map(
+    edge => List.filled_by(600, repeats => (repeats + 1) * fabric.repeat + edge)
+  )
   size = review.part.sizes[at]
   if counts.any(count => fit.miss(fabric, size, count).abs() < proposed.miss.abs()) {
     why = if proposed.miss > 0 {
@@ -111,7 +121,21 @@ pub fn notes_of(review: Review, at: Int) -> List<Text> {
     notes.push("{written.count} fits, but {proposed.count} suits the other sizes better.")
   }
 
+  edge = repeats_and_edge(fabric, proposed.count).1
+  if edge != fabric.edge { notes.push("{proposed.count} has an edge of {edge}.") }
   notes
+}
+
+// Takes off one repeat at a time, until an allowed edge is left.
+fn repeats_and_edge(fabric: Fabric, count: Int) -> (Int, Int) {
+  for repeats in 1..=count {
+    left = count - repeats * fabric.repeat
+    if left == fabric.edge or fabric.other_edges.any(edge => edge == left) {
+      return (repeats, left)
+    }
+  }
+
+  panic("a proposed count has an allowed edge")
 }
 
 pub fn tally_text(fabric: Fabric, grading: Grading) -> Text {
@@ -133,7 +157,17 @@ pub fn gaps_text(fabric: Fabric, grading: Grading) -> Text {
   if gaps.is_empty() { "none" } else { gaps.join(", ") }
 }
 
+fn list_text(numbers: [Int]) -> Text {
+  words = numbers.map(number => "{number}")
+  words[0] + if words.size == 1 { "" } else { " ({words[1..].join(", ")})" }
+}
+
 pub fn counts_text(grading: Grading) -> Text {
-  counts = grading.sizes.map(graded => "{graded.count}")
-  counts[0] + if counts.size == 1 { "" } else { " ({counts[1..].join(", ")})" }
+  list_text(grading.sizes.map(graded => graded.count))
+}
+
+// The lists of repeats and of edges.
+pub fn makeup_texts(fabric: Fabric, grading: Grading) -> (Text, Text) {
+  makeups = grading.sizes.map(graded => repeats_and_edge(fabric, graded.count))
+  (list_text(makeups.map(makeup => makeup.0)), list_text(makeups.map(makeup => makeup.1)))
 }

@@ -46,6 +46,12 @@ fn part_report(review: Review) -> Text {
     :right,
     :right,
   ])
+  makeup_lines: Text = if fabric.other_edges.is_empty() {
+    ""
+  } else {
+    "  Repeats: {wording.repeat_line(review)}\n  Edges: {wording.edge_line(review)}\n"
+  }
+
   """
     {part.kind.title}: {wording.setup(part)}
     {columns}Written: {wording.tally(fabric, review.written)}
@@ -53,7 +59,7 @@ fn part_report(review: Review) -> Text {
     Proposed: {wording.tally(fabric, review.proposed)}
       Uncovered bodies: {wording.gap_line(fabric, review.proposed)}
       Counts: {wording.count_line(review.proposed)}
-
+    {makeup_lines}
     """
 }
 

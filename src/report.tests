@@ -34,6 +34,10 @@ test "the table says what the review found, on each size's own row" (drawn: Draw
   }
 
   lines.push("Counts: {expected.counts_text(review.proposed)}")
+  if not fabric.other_edges.is_empty() {
+    (repeats, edges) = expected.makeup_texts(fabric, review.proposed)
+    lines += ["Repeats: {repeats}", "Edges: {edges}"]
+  }
 
   // The headings and the spacing are in test/expected/small.txt.
   table_text = write(Pattern { title: "Any", parts: [part] })

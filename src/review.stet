@@ -1,6 +1,6 @@
 // Everything that's shown about one part, for the designer's counts and for the proposed ones.
 import ./coverage
-import ./fit { Length, Nearest, Span, distance, is_loose, is_tight, is_whole_repeats }
+import ./fit { Length, Makeup, Nearest, Span, distance, is_loose, is_tight, is_whole_repeats }
 import ./jumps { Jump }
 import ./pattern { Part }
 import ./proposal
@@ -11,12 +11,14 @@ pub data Graded { count: Int, miss: Length, is_in_pattern: Bool, jump: Jump? }
 // A count for each size, and the bodies that they leave out.
 pub data Grading { sizes: List<Graded>, gaps: List<Span> }
 
-// A size has an entry in `nearest` that isn't none if no count fits it.
+// A size has an entry in `nearest` that isn't none if no count fits it. `makeups` says how to
+// knit each proposed count.
 pub type Review {
   pub readonly part: Part,
   pub readonly written: Grading,
   pub readonly proposed: Grading,
   pub readonly nearest: List<Nearest?>,
+  pub readonly makeups: List<Makeup>,
 }
   claim @written.describes(@part) and @proposed.describes(@part)
   claim every at, size in @part.sizes { @written.sizes[at].count == size.stitches }
@@ -24,6 +26,10 @@ pub type Review {
   claim every at, size in @part.sizes {
     @nearest[at] == fit.nearest_if_none_fits(@part.fabric, size)
   }
+
+  claim @makeups.size == @part.sizes.size
+  claim every at, makeup in @makeups { makeup.makes(@part.fabric, @proposed.sizes[at].count) }
+  claim every at in 1..@makeups.size { @makeups[at - 1].repeats <= @makeups[at].repeats }
 
 // Each row's verdicts are those of its own size and count, and its jump is from the row before.
 spec fn Grading.describes(self, part: Part) -> Bool {
@@ -53,11 +59,15 @@ pub fn Review.new(part: Part) -> Review {
   claim result.written.gaps == coverage.uncovered(part, part.written_counts())
   claim result.proposed.gaps == coverage.uncovered(part, proposal.propose(part))
 
+  counts = proposal.propose(part)
   Review {
     part,
     written: grade(part, part.written_counts()),
-    proposed: grade(part, proposal.propose(part)),
+    proposed: grade(part, counts),
     nearest: part.sizes.map(size => fit.nearest_if_none_fits(part.fabric, size)),
+    makeups: counts.map(
+      count => fit.makeup_of(part.fabric, count) else panic("a proposed count keeps the pattern")
+    ),
   }
 }
 

@@ -53,8 +53,13 @@ pub fn setup(part: Part) -> Text {
   }
 
   gauge = fabric.gauge.text().without_trailing_zeros()
-  repeat = inches(fabric, fit.finished(fabric.repeat))
-  "{gauge} sts per inch; multiple of {fabric.repeat}{edge}, so steps of {repeat} in; {ease}"
+  spacing: Text = if fabric.other_edges.is_empty() {
+    ", so steps of {inches(fabric, fit.finished(fabric.repeat))} in"
+  } else {
+    " (or + {fabric.other_edges.map(other => "{other}").join(", ")})"
+  }
+
+  "{gauge} sts per inch; multiple of {fabric.repeat}{edge}{spacing}; {ease}"
 }
 
 pub fn tally(fabric: Fabric, grading: Grading) -> Text {
@@ -70,10 +75,20 @@ pub fn tally(fabric: Fabric, grading: Grading) -> Text {
   "{fitting} of {grading.sizes.size} fit, {jumps}, {gaps}"
 }
 
-// The counts as a pattern prints them, such as "170 (186, 202)".
-pub fn count_line(grading: Grading) -> Text {
-  counts = grading.sizes.map(size => "{size.count}")
-  if counts.size == 1 { counts[0] } else { "{counts[0]} ({counts[1..].join(", ")})" }
+// A number for each size as a pattern prints them, such as "170 (186, 202)".
+fn size_list(numbers: [Int]) -> Text {
+  words = numbers.map(number => "{number}")
+  if words.size == 1 { words[0] } else { "{words[0]} ({words[1..].join(", ")})" }
+}
+
+pub fn count_line(grading: Grading) -> Text { size_list(grading.sizes.map(size => size.count)) }
+
+pub fn repeat_line(review: Review) -> Text {
+  size_list(review.makeups.map(makeup => makeup.repeats))
+}
+
+pub fn edge_line(review: Review) -> Text {
+  size_list(review.makeups.map(makeup => Int(makeup.edge)))
 }
 
 pub fn gap_line(fabric: Fabric, grading: Grading) -> Text {
@@ -98,6 +113,11 @@ pub fn notes(review: Review, at: Int) -> List<Text> {
   claim result.has(left_roomy) == (could_be_nearer and offered.miss > 0)
   claim result.has(left_tight) == (could_be_nearer and offered.miss < 0)
 
+  // The last note gives the proposed count's edge, exactly when that isn't the usual one.
+  spec its_edge = review.makeups[at].edge
+  claim (result.last() == "{offered.count} has an edge of {its_edge}.")
+    == (its_edge != review.part.fabric.edge)
+
   fabric = review.part.fabric
   written = review.written.sizes[at]
   proposed = review.proposed.sizes[at]
@@ -114,6 +134,8 @@ pub fn notes(review: Review, at: Int) -> List<Text> {
     lines.push("{written.count} fits, but {proposed.count} suits the other sizes better.")
   }
 
+  edge = review.makeups[at].edge
+  if edge != fabric.edge { lines.push("{proposed.count} has an edge of {edge}.") }
   lines
 }
 

@@ -1,5 +1,5 @@
 import ./pattern { Sizes }
-import ./samples { cables, plain, sized }
+import ./samples { cables, lace, plain, sized }
 
 fn reviewed(fabric: Fabric, sizes: Sizes) -> Review { Review(Part { kind: :arm, fabric, sizes }) }
 
@@ -83,4 +83,19 @@ test "round numbers keep their zeros" {
 test "one ease is given as one number" {
   expect setup(reviewed(plain, [sized(30, 2.5, 2.5), sized(34, 2.5, 2.5)]).part)
     == "1 sts per inch; multiple of 1, so steps of 1.00 in; 2.5 in of ease"
+}
+
+test "other edges are listed in place of the size of a step" {
+  expect setup(reviewed(lace, [sized(30, 2, 4)]).part)
+    == "4 sts per inch; multiple of 20 + 4 (or + 0, 10); 2 to 4 in of ease"
+  expect setup(reviewed(Fabric { ..lace, edge: 0, other_edges: [2] }, [sized(30, 2, 4)]).part)
+    == "4 sts per inch; multiple of 20 (or + 2); 2 to 4 in of ease"
+}
+
+test "a count with another edge says so last, after why a nearer one wasn't used" {
+  held_up = reviewed(lace, [sized(12.5, 0, 0, 50), sized(11, 0, 0, 45)])
+  expect notes(held_up, 0) == ["50 has an edge of 10."]
+  expect notes(held_up, 1)
+    == ["Left roomy, so as not to shrink.", "45 breaks the repeat.", "50 has an edge of 10."]
+  expect (repeat_line(held_up), edge_line(held_up)) == ("2 (2)", "10 (10)")
 }
