@@ -70,3 +70,32 @@ test "a file that can't be read or written is reported" with scenarios {
       == refusal(3, `"no/folder": no such file or folder`)
   })
 }
+
+// Patterns with other edges. Each has its report under the same name.
+const patterns = embed "../test/patterns/"
+const reports = embed "../test/expected/"
+
+test "patterns with other edges give the owner's reports" with scenarios {
+  with_tool(() => {
+    for (name, contents) in patterns {
+      (_, wanted) = reports.first_where(pair => pair.0 == name) else panic("it has a report")
+      write_file("p.txt", contents)
+      expect run_command("p.txt --text") == CommandResult { stdout: wanted.utf8_lossy() }
+    }
+  })
+}
+
+const one_size: [u8] = embed "../test/patterns/one-size.txt"
+
+test "a mistake in the other edges is reported on their line" with scenarios {
+  with_tool(() => {
+    for (edges, problem) in [
+      ("19 1", "edges of 1 and 19 are a whole repeat or more apart"),
+      ("5 9", "9 is the usual edge"),
+      ("5 -1", "-1 is outside the range 0 to 1000"),
+    ] {
+      write_file("p.txt", one_size.utf8_lossy().replace("edges: 18 1", "edges: {edges}"))
+      expect run_command("p.txt --text") == refusal(1, "p.txt:6: other edges: {problem}")
+    }
+  })
+}
