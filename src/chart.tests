@@ -178,7 +178,17 @@ test "the chart's words say what the review found, on each size's own row" (draw
     == gradings.map(grading => expected.tally_text(part.fabric, grading))
   expect words(image, "summary")
     == gradings.map(grading => expected.gaps_text(part.fabric, grading))
-  expect words(image, "summary strong changed") == [expected.counts_text(review.proposed)]
+
+  var lists: List<List<Text>> = [["Proposed counts", expected.counts_text(review.proposed)]]
+  if not part.fabric.other_edges.is_empty() {
+    (repeats, edges) = expected.makeup_texts(part.fabric, review.proposed)
+    lists.push(["Proposed repeats", repeats])
+    lists.push(["Proposed edges", edges])
+  }
+
+  expect elements(image, "text", "summary strong changed")
+      .map(list => words_at(image, number(list, "y")))
+    == lists
 }
 
 // A mark's class, the y of its middle, and the inches at its left and right ends.
@@ -275,3 +285,94 @@ test "every mark stands at its measurement, on its own row" (drawn: DrawnPart) {
 }
 
 fn point(class: Str, y: F64, inches: F64) -> Mark { Mark { class, y, from: inches, to: inches } }
+
+// A letter's width in Helvetica, as a share of the font's size, rounded up to one of a few.
+table letter_width(letter: Char) -> F64 {
+  ' ' or ',' or '.' or ';' or ':' or 'i' or 'j' or 'l' or 'f' or 't' => 0.28
+  '(' or ')' or '-' or 'r' => 0.34
+  '+' or '<'               => 0.59
+  'm' or 'M' or 'W'        => 0.95
+  'w' or 'A'..='Z'         => 0.78
+  else                     => 0.56
+}
+
+// The room that a text takes.
+data TextBox { words: Text, left: F64, right: F64, top: F64, bottom: F64 }
+
+fn box_of(element: Str) -> TextBox {
+  classes = (element.split('"').get(1) else panic("it has a class")).words().list()
+  font_size = if classes.has("title") {
+    30.0
+  } else if classes.has("heading") {
+    21.0
+  } else if classes.has("small") {
+    11.5
+  } else {
+    13.0
+  }
+
+  words = content(element)
+  weight = if classes.has("strong") { 1.08 } else { 1.0 }
+  width = font_size * weight * words.char_list().sum(letter => letter_width(letter))
+  anchor = if classes.has("end") { 1.0 } else if classes.has("middle") { 0.5 } else { 0.0 }
+  left = number(element, "x") - anchor * width
+  y = number(element, "y")
+  TextBox {
+    words,
+    left,
+    right: left + width,
+    top: y - 0.95 * font_size,
+    bottom: y + 0.25 * font_size,
+  }
+}
+
+fn expect_legible(image: Str) {
+  boxes = image.lines().filter(line => line.starts_with("<text")).map(line => box_of(line))
+  (width, height) = (number(image, "width"), number(image, "height"))
+  for at, box in boxes {
+    expect 0.0 < box.left and box.right < width and 0.0 < box.top and box.bottom < height
+    overlapped = boxes[..at].filter(
+      other => other.left < box.right
+        and box.left < other.right
+        and other.top < box.bottom
+        and box.top < other.bottom
+    )
+    expect (box, overlapped) == (box, [])
+  }
+}
+
+test "however many edges there are, all are listed, and no text overlaps or leaves the page" {
+  edges = List.filled_by(each(1, 9, 12, 15, 40, 999), at => "{1000 - at}").reversed()
+  names = List.filled_by(each(1, 60), at => "{at}X")
+  bodies = List.filled_by(names.size, at => "{100 + 7 * at}")
+  section = """
+    repeat: 1000
+    edge: 1
+    other edges: {edges.join(" ")}
+    least ease: 2.125
+    most ease: 2.375
+    body: {bodies.join(" ")}
+    stitches: {bodies.join("0 ")}0
+    """
+  image = chart_of(
+    "gauge: 10.125\nsizes: {names.join(" ")}\n[chest]\n{section}\n[arm]\n{section}\n[neck]\n{section}"
+  )
+  expect_legible(image)
+  expect words(image, "quiet")
+    .join(" ")
+    .contains(
+      "10.125 sts per inch; multiple of 1000 + 1 (or + {edges.join(", ")}); 2.125 to 2.375 in of ease"
+    )
+}
+
+test "no text overlaps or leaves the page, whatever notes the rows have" (drawn: DrawnPart) {
+  expect_legible(chart_of_part(drawn.part()))
+}
+
+test "the longest heading without other edges stays on one line" {
+  fabric = pattern.Fabric { gauge: 0.001, repeat: 1000, edge: 1000 }
+  part = pattern.Part { kind: :chest, fabric, sizes: [samples.sized(60, -49.999, -49.998)] }
+  expect words(chart_of_part(part), "quiet").has(
+    "0.001 sts per inch; multiple of 1000 + 1000, so steps of 1000000.00 in; -49.999 to -49.998 in of ease"
+  )
+}

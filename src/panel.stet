@@ -14,15 +14,21 @@ const row_height = 28.0
 const note_height = 17.0
 const summary_height = 20.0
 
+// Even a line of digits this long ends before the heading "As written", which stands beside it.
+const setup_columns = 105
+
 type Panel { review: read Review, layout: Layout, scale: Scale }
 
 // Returns where the panel ends.
 pub fn draw(edit canvas: Canvas, review: Review, layout: Layout, top: F64) -> F64 {
   panel = Panel { review, layout, scale: scale_for(review, layout) }
   canvas.text("heading", layout.left, top + 10.0, review.part.kind.title)
-  canvas.text("quiet", layout.plot_left, top + 10.0, wording.setup(review.part))
+  setup = svg.wrap(wording.setup(review.part), setup_columns)
+  for line, words in setup {
+    canvas.text("quiet", layout.plot_left, top + 10.0 + note_height * F64(line), words)
+  }
 
-  first_row = top + 50.0
+  first_row = top + 50.0 + note_height * F64(setup.size - 1)
   var edges: List<F64> = [first_row]
   for at in 0..review.part.sizes.size {
     edges.push(edges[at] + row_height + note_height * F64(wording.notes(review, at).size))
@@ -142,12 +148,18 @@ fn Panel.draw_coverage(self, edit canvas: Canvas, label: Str, grading: Grading, 
 // Returns where the last line is.
 fn Panel.draw_summary(self, edit canvas: Canvas, top: F64) -> F64 {
   fabric = @review.part.fabric
-  var y = top - summary_height
-  for (label, class, sentence) in [
+  var entries: List<(Text, Text, Text)> = [
     ("Uncovered bodies, as written", "summary", wording.gap_line(fabric, @review.written)),
     ("Uncovered bodies, proposed", "summary", wording.gap_line(fabric, @review.proposed)),
     ("Proposed counts", "summary strong changed", wording.count_line(@review.proposed)),
-  ] {
+  ]
+  if not fabric.other_edges.is_empty() {
+    entries.push(("Proposed repeats", "summary strong changed", wording.repeat_line(@review)))
+    entries.push(("Proposed edges", "summary strong changed", wording.edge_line(@review)))
+  }
+
+  var y = top - summary_height
+  for (label, class, sentence) in entries {
     canvas.text("quiet", @layout.left + 6.0, y + summary_height, label)
     for line in svg.wrap(sentence, 170) {
       y += summary_height
