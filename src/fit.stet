@@ -44,10 +44,17 @@ pub fn round_up(fabric: Fabric, stitches: Int) -> Int {
     if is_whole_repeats(fabric, count) and count >= stitches { result <= count }
   }
 
-  fabric.edges()
-      .map(edge => max((stitches - edge).ceil_div(fabric.repeat), 1) * fabric.repeat + edge)
-      .min()
-    else panic("a fabric has an edge")
+  counts = fabric.edges().map(edge => round_up_with(fabric, edge, stitches))
+  counts.min() else panic("a fabric has an edge")
+}
+
+fn round_up_with(fabric: Fabric, edge: Edge, stitches: Int) -> Int {
+  claim has_edge(fabric, result, edge) and result >= stitches
+  claim every count: Int {
+    if has_edge(fabric, count, edge) and count >= stitches { result <= count }
+  }
+
+  max((stitches - edge).ceil_div(fabric.repeat), 1) * fabric.repeat + edge
 }
 
 // The greatest count of whole repeats that has at most this many stitches, if there is one.
