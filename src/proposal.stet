@@ -104,6 +104,10 @@ pub fn propose(part: Part) -> List<Int> {
     nearest_run_has_nearest_counts(part, result, at)
   }
 
+  claim if bands_never_fall(part) { is_nearest_for_each_size(part, result) } by {
+    rising_bands_get_nearest_counts(part, result)
+  }
+
   claim if has_nothing_wrong(part, part.written_counts()) { result == part.written_counts() }
   claim if keeps_rules(part, part.written_counts()) and result != part.written_counts() {
     faults(part, result) < faults(part, part.written_counts())
@@ -119,6 +123,27 @@ pub fn propose(part: Part) -> List<Int> {
   is_as_good =
     is_in_windows(part, windows, written) and faults(part, written) <= faults(part, found)
   if is_as_good { written } else { found }
+}
+
+// Rule 8 of NOTES.md, for any number of added edges.
+pub proof fn more_edges_never_fit_worse(part: Part, wider: Part) {
+  require bands_never_fall(part), wider.sizes == part.sizes
+  require wider.fabric.gauge == part.fabric.gauge, wider.fabric.repeat == part.fabric.repeat
+  require wider.fabric.edge == part.fabric.edge
+  require every edge in part.fabric.other_edges { wider.fabric.other_edges.has(edge) }
+  claim if propose(part) returns narrow_counts {
+    if propose(wider) returns wide_counts {
+      every at, size in part.sizes {
+        distance(wider.fabric, size, wide_counts[at])
+          <= distance(part.fabric, size, narrow_counts[at])
+      }
+    }
+  }
+
+  prove bands_never_fall(wider)
+  prove every count: Int {
+    if is_whole_repeats(part.fabric, count) { is_whole_repeats(wider.fabric, count) }
+  }
 }
 
 fn search(part: Part, windows: [Window]) -> List<Int> {
@@ -200,6 +225,21 @@ spec fn is_as_near_as_order_allows(part: Part, counts: [Int], at: Int) -> Bool {
       count < (counts.get(at - 1) else count) or count > (counts.get(at + 1) else count)
     }
   }
+}
+
+// Neither end of the target band ever goes down as the sizes go up.
+spec fn bands_never_fall(part: Part) -> Bool {
+  every at in 1..part.sizes.size {
+    smaller = part.sizes[at - 1]
+    larger = part.sizes[at]
+    smaller.body.units + smaller.least_ease.units <= larger.body.units + larger.least_ease.units
+      and smaller.body.units + smaller.most_ease.units <= larger.body.units + larger.most_ease.units
+  }
+}
+
+spec fn is_nearest_for_each_size(part: Part, counts: [Int]) -> Bool {
+  counts.size == part.sizes.size
+    and every at, size in part.sizes { not fit.has_nearer(part.fabric, size, counts[at]) }
 }
 
 // The chart would mark no broken repeat, miss, uneven jump or uncovered body.

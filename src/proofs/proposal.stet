@@ -236,6 +236,45 @@ proof fn nearest_run_has_nearest_counts(part: Part, counts: [Int], at: Int) {
   }
 }
 
+// Only a neighbor with the same count could keep a size from a nearer one. If the bands never fall,
+// that count would be nearer for the neighbor too, and so on to the last size, which has none.
+proof fn no_count_is_nearer(part: Part, counts: [Int], at: Int, count: Int) {
+  require bands_never_fall(part), keeps_rules(part, counts), 0 <= at < counts.size
+  require every index in 0..counts.size { is_as_near_as_order_allows(part, counts, index) }
+  require is_whole_repeats(part.fabric, count)
+
+  spec size = part.sizes[at]
+  claim distance(part.fabric, size, count) >= distance(part.fabric, size, counts[at])
+
+  decreases if count > counts[at] { counts.size - at } else { at }
+
+  spec neighbor = if count > counts[at] { at + 1 } else { at - 1 }
+  prove is_as_near_as_order_allows(part, counts, at)
+  if 0 <= neighbor < counts.size {
+    prove is_whole_repeats(part.fabric, counts[neighbor])
+    if counts[neighbor] == counts[at] { no_count_is_nearer(part, counts, neighbor, count) }
+  }
+}
+
+proof fn rising_bands_get_nearest_counts(part: Part, counts: [Int]) {
+  require bands_never_fall(part), keeps_rules(part, counts), is_nearest_run(part, counts)
+  claim is_nearest_for_each_size(part, counts)
+
+  prove every at in 0..counts.size { is_as_near_as_order_allows(part, counts, at) } by {
+    nearest_run_has_nearest_counts(part, counts, at)
+  }
+
+  prove every at, size in part.sizes {
+    every count: Int {
+      if is_whole_repeats(part.fabric, count) {
+        distance(part.fabric, size, count) >= distance(part.fabric, size, counts[at])
+      }
+    }
+  } by {
+    no_count_is_nearer(part, counts, at, count)
+  }
+}
+
 proof fn order_carries_down(counts: [Int], at: Int) {
   require 0 <= at < counts.size
   require every index in 1..counts.size { counts[index - 1] <= counts[index] }
