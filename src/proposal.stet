@@ -273,7 +273,6 @@ fn windows_for(part: Part) -> List<Window> {
     invariant is_floor(part, done, floor)
 
     own = own_window(part.fabric, size)
-    proof raising_is_right(part, done, floor, own)
     floor = max(floor, own.least)
     windows.push(Window { least: floor, most: max(floor, own.most) })
   }

@@ -35,19 +35,6 @@ spec fn are_windows_of(part: Part, windows: [Window]) -> Bool {
     and every at, window in windows { is_window_of(part, at, window) }
 }
 
-proof fn raising_is_right(part: Part, at: Int, floor: Int, own: Window) {
-  require 0 <= at < part.sizes.size
-  require is_floor(part, at, floor), holds_candidates(part.fabric, part.sizes[at], own)
-
-  spec raised = max(floor, own.least)
-  claim is_floor(part, at + 1, raised)
-  claim every window: Window {
-    if window.least == raised and window.most == max(raised, own.most) {
-      is_window_of(part, at, window)
-    }
-  }
-}
-
 spec fn lists_window(fabric: Fabric, window: Window, counts: [Int]) -> Bool {
   (every at in 0..counts.size {
     every later in at..counts.size { counts[at] <= counts[later] }
@@ -203,9 +190,7 @@ proof fn a_step_is_nearer(part: Part, counts: [Int], at: Int, count: Int) {
 
   if is_allowed(part, at, count) {
     total_follows_one_change(part, counts, at, count, counts.size)
-    prove keeps_rules(part, counts.with_item_at(at, count))
   } else {
-    prove if at > 0 { is_allowed(part, at - 1, counts[at - 1]) }
     prove not is_below_a_smaller_size(part, at, count)
     prove every step: Int {
       if is_whole_repeats(part.fabric, step)
@@ -249,11 +234,7 @@ proof fn no_count_is_nearer(part: Part, counts: [Int], at: Int, count: Int) {
   decreases if count > counts[at] { counts.size - at } else { at }
 
   spec neighbor = if count > counts[at] { at + 1 } else { at - 1 }
-  prove is_as_near_as_order_allows(part, counts, at)
-  if 0 <= neighbor < counts.size {
-    prove is_whole_repeats(part.fabric, counts[neighbor])
-    if counts[neighbor] == counts[at] { no_count_is_nearer(part, counts, neighbor, count) }
-  }
+  if counts.get(neighbor) == counts[at] { no_count_is_nearer(part, counts, neighbor, count) }
 }
 
 proof fn rising_bands_get_nearest_counts(part: Part, counts: [Int]) {
@@ -275,21 +256,8 @@ proof fn rising_bands_get_nearest_counts(part: Part, counts: [Int]) {
   }
 }
 
-proof fn order_carries_down(counts: [Int], at: Int) {
-  require 0 <= at < counts.size
-  require every index in 1..counts.size { counts[index - 1] <= counts[index] }
-  claim every smaller in 0..at { counts[smaller] <= counts[at] }
-  decreases at
-
-  if at > 0 { order_carries_down(counts, at - 1) }
-}
-
 // A jump that shrinks is uneven, so the counts are in order, and none is tight for a smaller size.
 proof fn nothing_wrong_keeps_rules(part: Part, counts: [Int]) {
   require has_nothing_wrong(part, counts)
   claim keeps_rules(part, counts)
-
-  prove every at, count in counts { is_allowed(part, at, count) } by {
-    order_carries_down(counts, at)
-  }
 }
