@@ -55,20 +55,49 @@ pattern, 2 for a wrong command line or an unreadable file, and 3 if the output c
 | `gauge` | Stitches per inch. A part may have its own | 0.001 to 100 |
 | `repeat` | Stitches in one pattern repeat, or 1 for plain fabric | 1 to 1000 |
 | `edge` | Stitches besides the repeats. It's 0 if left out | 0 to 1000 |
+| `other edges` | Edges that any size may have instead of `edge`. It's optional | 0 to 1000 |
 | `least ease`, `most ease` | Inches of room beyond the body: one number, or one for each size | -50 to 50 |
 | `body` | Each size's body measurement, in inches | 0.001 to 1000 |
 | `stitches` | Each size's count, as the pattern has it now | 1 to 1000000 |
 
 Inches and gauges may have three decimal places. Commas and parentheses in a list count as spaces. A
-count goes all the way around, so for a matching front and back, double `stitches`, `repeat` and
-`edge`. A size's finished measurement is its count divided by the gauge, and its target band runs from
-body + least ease to body + most ease. [NOTES.md](NOTES.md) says what makes a jump uneven, and how
-the proposal is chosen.
+count goes all the way around, so for a matching front and back, double `stitches`, `repeat`, `edge`
+and any `other edges`. A size's finished measurement is its count divided by the gauge, and its target
+band runs from body + least ease to body + most ease. [NOTES.md](NOTES.md) says what makes a jump
+uneven, and how the proposal is chosen.
+
+### Other edges
+
+With a wide repeat, some sizes may have no count that fits. The usual cure is a few plain stitches
+under the arms, and `other edges` lists the numbers of edge stitches that you'd accept instead of the
+usual `edge`. For six sizes at a gauge of 5.5:
+
+    [chest]
+    repeat: 18
+    edge: 1
+    other edges: 5 9 13
+    least ease: 2
+    most ease: 4
+    body: 28 32 36 40 44 48
+    stitches: 163 (199, 217, 235, 253, 289)
+
+A count then keeps the pattern if it's one or more whole repeats plus any one of those edges. A size
+is given another edge for a better fit or an even jump, but not just to narrow a gap, and one that you
+wrote costs nothing to keep. Its row says so, as in "175 has an edge of 13.", and the repeats and
+edges follow the proposed counts:
+
+    Counts: 175 (193, 217, 235, 253, 275)
+    Repeats: 9 (10, 12, 13, 14, 15)
+    Edges: 13 (13, 1, 1, 1, 5)
+
+List at least one, in any order. They may be below the usual edge, but none may equal it or be given
+twice. The widest and the narrowest, the usual one included, have to be less than a whole repeat
+apart, so that a count can be made in only one way.
 
 ## What's proved, and what's tested
 
 Proved of the proposal, for every pattern:
-- Every proposed count is a whole number of repeats, at least one, plus the edge stitches.
+- Every proposed count is a whole number of repeats, at least one, plus an allowed edge.
 - Proposed counts, and so their measurements, never shrink as sizes go up.
 - Each size gets one of its candidates: a count that fits, or if none does, the nearest on either
   side. The one exception is a size whose candidates are all below a smaller size's. It gets the
@@ -78,6 +107,8 @@ Proved of the proposal, for every pattern:
 - No other counts that keep those rules have less total distance outside the bands.
 - No size could have a count nearer its band without getting out of order with a neighbor's. So a
   size that no count fits gets the nearer of the two, unless the order of sizes needs another.
+- If neither end of the target band ever goes down as the sizes go up, every size gets a count as
+  near its band as any there is. So allowing more edges then never leaves a size farther from its band.
 - If a part has no broken repeat, miss, uneven jump or uncovered body, all of its counts are kept.
 - Written counts that keep the first three rules are only changed for the better: less distance
   outside the bands, or else fewer uneven jumps, or else less width of uncovered bodies. Adding up
@@ -87,7 +118,11 @@ Proved of the findings that the chart and the table are made from, as written an
 - The written counts are the designer's, and the proposed ones are those above.
 - Each size's own count is judged against its own band. It's tight or loose exactly when it's below
   or above it, and by just that distance.
-- A count is found to break the repeat exactly when it isn't one or more whole repeats plus the edge.
+- A count is found to break the repeat exactly when it isn't one or more whole repeats plus an
+  allowed edge.
+- The repeats and the edge that are found for a size make up exactly its proposed count, with at least
+  one repeat and an allowed edge. The repeats never go down as the sizes go up. Listing them is only
+  tested.
 - Each jump is from the size before, and is uneven exactly when NOTES.md says it is.
 - A size is found to have no fitting count exactly when it has none. The counts then given are the
   nearest on either side, or just the smallest count if even that is too loose.
@@ -95,7 +130,8 @@ Proved of the findings that the chart and the table are made from, as written an
   desired ease. The gaps are in order, and none is empty or touches another.
 - The words chosen for a row have "fits", "tight", "loose", "No count fits" and "breaks the repeat"
   exactly when that was found, and "Left roomy" or "Left tight" exactly when some count is nearer
-  the band than the proposed one. Putting them on the row is only tested.
+  the band than the proposed one. They end by giving the proposed count's edge exactly when that
+  isn't the usual one. Putting them on the row is only tested.
 
 Proved of saving: the command changes files only by saving its output, and saves to a path only after
 the system has said that it isn't the pattern file. That the system sees through another spelling, a
@@ -110,7 +146,9 @@ Only tested:
 - That the chart and the table show the findings, in the right places, totaled and rounded properly,
   and the note on a count that's changed though it fits. Both are compared with the findings on
   generated patterns.
-- The choice among counts that are equally near the bands: by uneven jumps, room between sizes,
-  changes, distance from the middles, and then roominess. It's compared with a search of every run of
-  counts that keeps the rules, on patterns of up to four sizes.
+- The choice among counts that are equally near the bands: by uneven jumps, changed counts that have
+  another edge, room between sizes, changes, distance from the middles, and then roominess. It's
+  compared with a search of every run of counts that keeps the rules, on patterns of up to four sizes.
+- That no text on the chart overlaps or leaves the page, with up to 999 other edges. The test uses
+  Helvetica's widths, and measurements of ordinary length.
 - The exit codes, and that the largest inputs finish.
