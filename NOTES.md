@@ -1,7 +1,20 @@
 # Notes
 
 ## Open questions about the spec
-None. The owner has accepted the answers to the earlier six, which are at the end of this page.
+The sample is meant to keep its count, but some counts can't be kept without breaking a rule below.
+Its ticket doesn't lift those rules, so they come first. That part is then graded as if the file had
+no sample, and the other two parts still keep theirs.
+
+1. **Should a sample be kept though it breaks the repeat, or misses a band that it could fit?** Today
+   it isn't, by rules 1 and 3. Nor is it kept if it's beyond the nearest count on its side of a band
+   that none fits, or if another size would then have to shrink or break rule 3. That last case only
+   arises where the bands go down.
+2. **Should a sample with another edge be kept, if it's the farther of the two nearest counts?** Today
+   it isn't if the bands never go down, by rule 8. Take a repeat of 20, a band of 102 to 104 stitches
+   and a sample of 110. That breaks the repeat, so I'm offered 100. If allowing an edge of 10 kept the
+   110, it would leave the size farther from its band. With the usual edge, the farther count is kept.
+3. **Should the row say that the sample wasn't kept?** Today it only lacks "Kept as the sample.", since
+   nothing else in the output was to change.
 
 ## Rules that must always hold
 A *count* here is one or more whole repeats plus an edge that I allowed: the part's usual `edge`, or
@@ -22,6 +35,8 @@ one of its `other edges`.
    nothing wrong with a part, I keep all of its counts.
 8. If neither end of the target band ever goes down as the sizes go up, allowing one more edge never
    leaves any size farther from its band.
+9. Wherever I read "Kept as the sample.", the row is the sample's, and its proposed count is the one
+   that I wrote.
 
 ## Other rules
 - Both ends of a target band count as fitting. Fit is judged exactly, and only what's printed is
@@ -34,9 +49,12 @@ one of its `other edges`.
   neighboring sizes, the fewest changes to the designer's counts, and the least distance from the
   bands' middles. A tie goes to the roomier count, starting from the largest size. They're proposed
   unless rule 7 keeps the designer's, so a count that fits may still be changed.
+- In each part, the sample keeps its written count unless that would break rule 1, 2, 3 or 8. The
+  search is then among the runs of counts that have it, and rule 7 applies as ever. Its row says
+  "Kept as the sample.", after "No count fits" and before the note of an edge.
 - A size that no count fits is still given one: the nearer of the two, unless the order of sizes
-  needs another. Whenever a count nearer the band isn't used, the row says that the size was left
-  roomy or left tight, and why.
+  needs another or it's kept as the sample. Whenever a count nearer the band isn't used, the row says
+  that the size was left roomy or left tight, and why, or else that it was kept as the sample.
 - A part with other edges lists them in its heading, rising, in place of the size of a step. A row
   whose proposed count has one says so in its last note, whether or not the count was changed. The
   proposed repeats and edges follow the proposed counts, even if every size has the usual edge.
