@@ -33,7 +33,10 @@ pub table PartKind | title: Str {
   neck             | "Neck"
 }
 
-pub data Part { kind: PartKind, fabric: Fabric, sizes: Sizes }
+// `sample` is the position of the size that has already been knitted.
+pub data Part { kind: PartKind, fabric: Fabric, sizes: Sizes, sample: Int? = none }
+  where if sample is some(at) { 0 <= at < sizes.size }
+
 pub data Pattern { title: Text, parts: List<Part> }
 
 pub fn Part.written_counts(self) -> List<Int> { @sizes.map(size => Int(size.stitches)) }

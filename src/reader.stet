@@ -11,7 +11,7 @@ data Entry { line: Int, key: Text, value: Text }
 // The lines under one heading. Those above the first heading have no kind.
 data Section { kind: PartKind?, line: Int?, entries: Map<Text, Entry> = Map() }
 
-const top_keys: List<Text> = ["title", "gauge", "sizes"]
+const top_keys: List<Text> = ["title", "gauge", "sizes", "sample"]
 
 const part_keys: List<Text> = [
   "gauge", "repeat", "edge", "other edges", "least ease", "most ease", "body", "stitches",
@@ -22,12 +22,13 @@ pub fn read_pattern(text: Str) -> Pattern {
   top = sections[0]
   names = read_names(top.required("sizes"))
   gauge = read_gauge(top.required("gauge"))
+  sample = top.entries.get("sample").map(entry => read_sample(entry, names))
 
   var parts = List<Part>()
   for kind in PartKind.all {
     section = sections.first_where(each => each.kind == kind)
       else fail Mistake { line: none, message: "there's no [{kind.name}] section" }
-    parts.push(read_part(section, kind, names, gauge))
+    parts.push(read_part(section, kind, names, gauge, sample))
   }
 
   Pattern { title: top.entries.get("title")?.value else "Sweater", parts }
@@ -84,12 +85,25 @@ fn read_names(entry: Entry) -> List<Text> {
   names
 }
 
+// Returns the sample's position among the sizes.
+fn read_sample(entry: Entry, names: [Text]) -> Int {
+  words = entry.words()
+  [name] = words else fail entry.mistake("expected one size, but found {words.size}")
+  names.find(name) else fail entry.mistake("\"{name}\" isn't one of the sizes")
+}
+
 fn read_gauge(entry: Entry) -> Gauge {
   Gauge.of(entry.decimal<pattern.PerInch>(entry.value))
     else fail entry.out_of_range(entry.value, "0.001 to 100")
 }
 
-fn read_part(section: Section, kind: PartKind, names: [Text], main_gauge: Gauge) -> Part {
+fn read_part(
+  section: Section,
+  kind: PartKind,
+  names: [Text],
+  main_gauge: Gauge,
+  sample: Int?,
+) -> Part {
   fabric = read_fabric(section, main_gauge)
   bodies = section.required("body")
   least_eases = section.required("least ease")
@@ -116,7 +130,7 @@ fn read_part(section: Section, kind: PartKind, names: [Text], main_gauge: Gauge)
     })
   }
 
-  Part { kind, fabric, sizes }
+  Part { kind, fabric, sizes, sample }
 }
 
 fn read_fabric(section: Section, main_gauge: Gauge) -> Fabric {

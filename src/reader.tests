@@ -39,7 +39,7 @@ fn complaint(before: Str, after: Str) -> Text {
 test complaint {
   "gauge: 5", ""                     => `the top of the file has no "gauge:" line`
   "gauge: 5", "gauge 5"              => `3: expected a name and a colon, as in "gauge: 5.5"`
-  "gauge: 5", "guage: 5"             => "3: guage: expected one of title, gauge, sizes"
+  "gauge: 5", "guage: 5"             => "3: guage: expected one of title, gauge, sizes, sample"
   "gauge: 5", "gauge:"               => "3: gauge: there's nothing after the colon"
   "gauge: 5", "gauge: 0"             => "3: gauge: 0 is outside the range 0.001 to 100"
   "gauge: 5", "gauge: 5,5"           => `3: gauge: "5,5" isn't a number with at most 3 decimal places`
@@ -100,6 +100,30 @@ test "an edge that's left out is 0, which the other edges can't be" {
   expect complaint("edge: 2", "other edges: 0") == "8: other edges: 0 is the usual edge"
 }
 
+test "the sample is named before or after the sizes, and is the same in every part" {
+  lines = each("sample: M\nsizes: S (M, L)", "sizes: S (M, L)\nSample : M")
+  read = read_pattern(small_file.replace("sizes: S (M, L)", lines))
+  expect read.parts.map(part => part.sample) == [1, 1, 1]
+}
+
+fn sample_complaint(name: Str) -> Text { complaint("sizes:", "sample: {name}\nsizes:") }
+
+test sample_complaint {
+  "L"            => "accepted"
+  "m"            => `4: sample: "m" isn't one of the sizes`
+  "XL"           => `4: sample: "XL" isn't one of the sizes`
+  "1"            => `4: sample: "1" isn't one of the sizes`
+  "M L"          => "4: sample: expected one size, but found 2"
+  "M,M"          => "4: sample: expected one size, but found 2"
+  "()"           => "4: sample: expected one size, but found 0"
+  ""             => "4: sample: there's nothing after the colon"
+  "M\nsample: L" => "5: sample: this is given twice"
+}
+
+test "a part can't have a sample of its own" {
+  expect complaint("edge: 2", "sample: M").starts_with("8: sample: expected one of gauge, repeat")
+}
+
 test "all three parts are needed" {
   expect read_pattern(small_file.cut_text("[neck]").0) fails Mistake {
     line: none,
@@ -130,16 +154,20 @@ test "any pattern reads back as it was written, whichever part comes first" (
   fabrics: [Fabric; 3],
   rows: Rows,
   is_reversed: Bool,
+  pick: u8?,
 ) {
   names = List.filled_by(rows.size, at => "{at}X")
+  sample = pick.map(number => Int(number) % rows.size)
   parts = PartKind.all.map(kind => Part {
     kind,
     fabric: fabrics[Int(kind)],
     sizes: List.filled_by(rows.size, at => GarmentSize { ..rows[at][Int(kind)], name: names[at] }),
+    sample,
   })
 
   var sections = parts.map(part => written_out(part))
   if is_reversed { sections.reverse() }
-  expect read_pattern("title: Any\ngauge: 7\nsizes: {names.join(" ")}\n{sections.join("")}")
-    == Pattern { title: "Any", parts }
+  var top = "title: Any\ngauge: 7\nsizes: {names.join(" ")}\n"
+  if sample is some(at) { top.add("sample: {names[at]}\n") }
+  expect read_pattern(top + sections.join("")) == Pattern { title: "Any", parts }
 }

@@ -14,7 +14,7 @@ pub fn sized(body: Body, least_ease: Ease, most_ease: Ease, stitches: Count = 1)
   GarmentSize { name: "M", body, least_ease, most_ease, stitches }
 }
 
-// Three sizes, with every kind of line that a file can have except `other edges`.
+// Three sizes, with every kind of line that a file can have except `other edges` and `sample`.
 pub const small_file = """
   # A comment.
   title: Test Pullover
