@@ -4,6 +4,8 @@
 // A search then finds the cheapest way up through them. Its costs only decide among acceptable
 // counts. The distance outside the bands is proved to come first, and the rest can be changed
 // freely. The designer keeps her own counts unless what the search finds has fewer faults.
+//
+// A sample only narrows the windows, so keeping it can't break the rules that they keep.
 part proofs/proposal
 
 import ./coverage
@@ -114,7 +116,7 @@ pub fn propose(part: Part) -> List<Int> {
   }
 
   windows = windows_for(part)
-  found = search(part, windows)
+  found = search(part, around_sample(part, windows))
   written = part.written_counts()
   prove if has_nothing_wrong(part, written) { keeps_rules(part, written) } by {
     nothing_wrong_keeps_rules(part, written)
@@ -278,6 +280,30 @@ fn windows_for(part: Part) -> List<Window> {
   }
 
   windows
+}
+
+// Leaves the sample only its written count, and the larger sizes none below that. If it can't be
+// kept, the windows stay as they are.
+fn around_sample(part: Part, windows: [Window]) -> List<Window> {
+  sample = part.sample else return windows
+  if not can_keep(part, windows, sample) { return windows }
+
+  kept = Int(part.sizes[sample].stitches)
+  List.filled_by(windows.size, at => {
+    window = windows[at]
+    Window {
+      least: if at >= sample { max(window.least, kept) } else { window.least },
+      most: if at == sample { kept } else { window.most },
+    }
+  })
+}
+
+// The smaller sizes need no test, since their windows start no higher than the sample's.
+fn can_keep(part: Part, windows: [Window], sample: Int) -> Bool {
+  count = Int(part.sizes[sample].stitches)
+  fit.is_in_pattern(part.fabric, count)
+    and windows[sample].least <= count
+    and windows[sample..].all(window => count <= window.most)
 }
 
 // The counts in a window, smallest first.

@@ -1,8 +1,8 @@
 import ./pattern { Sizes }
 import ./samples { cables, lace, plain, sized }
 
-fn proposed(fabric: Fabric, sizes: Sizes) -> List<Int> {
-  propose(Part { kind: :chest, fabric, sizes })
+fn proposed(fabric: Fabric, sizes: Sizes, sample: Int? = none) -> List<Int> {
+  propose(Part { kind: :chest, fabric, sizes, sample })
 }
 
 test "counts with nothing wrong are kept" {
@@ -82,6 +82,31 @@ test "a size doesn't take another edge just to narrow a gap, but keeps one that 
     == [144, 160, 176]
   expect proposed(fabric, [sized(32, 2, 5, 148), sized(36, 2, 5, 160), sized(39, 2, 5, 177)])
     == [148, 160, 176]
+}
+
+test "the sample keeps its count, and the other sizes are graded around it" {
+  sizes: Sizes = [sized(30, 2, 6, 34), sized(34, 2, 6, 36), sized(38, 2, 6, 42)]
+  expect proposed(plain, sizes) == [34, 38, 42]
+  expect proposed(plain, sizes, sample: 1) == [33, 36, 40]
+}
+
+test "the sample keeps the farther of its two nearest counts, and its neighbors stay in order" {
+  expect proposed(plain, [sized(10.1, 0, 0, 11), sized(10.2, 0, 0, 10)], sample: 0) == [11, 11]
+  expect proposed(plain, [sized(10.8, 0, 0, 11), sized(10.9, 0, 0, 10)], sample: 1) == [10, 10]
+}
+
+test "a sample that breaks the repeat isn't kept" {
+  expect proposed(cables, [sized(36, 1, 5, 201)], sample: 0) == [194]
+}
+
+test "a sample that misses a band that it could fit isn't kept" {
+  expect proposed(plain, [sized(30, 2, 4, each(31, 35))], sample: 0) == [33]
+}
+
+test "a sample isn't kept if another size would have to shrink, or miss a band that it could fit" {
+  sizes: Sizes = [sized(30, 0, 6, 35), sized(30, 0, 6, 31), sized(30, 2, 2, 32)]
+  expect proposed(plain, sizes, sample: 0) == proposed(plain, sizes)
+  expect proposed(plain, [sized(34, 0, 0, 34), sized(30, 0, 6, 33)], sample: 1) == [34, 34]
 }
 
 // The model works in whole stitches, at four to the inch, and tries every run of counts.
@@ -179,8 +204,7 @@ fn model_runs(sizes: [ModelSize], fabric: Fabric) -> List<List<Int>> {
 }
 
 // A tie goes to the roomier count, starting from the largest size.
-fn model_proposal(sizes: [ModelSize], fabric: Fabric) -> List<Int> {
-  runs = model_runs(sizes, fabric)
+fn model_best(sizes: [ModelSize], fabric: Fabric, runs: [List<Int>]) -> List<Int> {
   interrupted = model_counts(sizes, fabric.repeat, fabric.other_edges)
   best = runs.min_by(run => {
     (outside, uneven, between, changed, off_center) = model_cost(sizes, run)
@@ -200,7 +224,13 @@ fn model_proposal(sizes: [ModelSize], fabric: Fabric) -> List<Int> {
   if is_improved { best } else { written }
 }
 
-fn real_proposal(model: [ModelSize], fabric: Fabric) -> List<Int> {
+fn model_proposal(sizes: [ModelSize], fabric: Fabric, sample: Int? = none) -> List<Int> {
+  runs = model_runs(sizes, fabric)
+  with_sample = runs.filter(run => sample is some(at) and run[at] == sizes[at].stitches)
+  model_best(sizes, fabric, if with_sample.is_empty() { runs } else { with_sample })
+}
+
+fn real_proposal(model: [ModelSize], fabric: Fabric, sample: Int? = none) -> List<Int> {
   sizes = model.map(
     size => sized(
       quarters(size.body),
@@ -209,7 +239,7 @@ fn real_proposal(model: [ModelSize], fabric: Fabric) -> List<Int> {
       size.stitches,
     )
   )
-  proposed(fabric, sizes)
+  proposed(fabric, sizes, sample)
 }
 
 fn model_sizes(drawn: [Drawn], is_rising: Bool) -> List<ModelSize> {
@@ -304,6 +334,47 @@ test "with other edges, the proposal is the best run, whether or not the counts 
   written = runs[Int(pick) % runs.size]
   model = List.filled_by(sizes.size, at => ModelSize { ..sizes[at], stitches: written[at] })
   expect real_proposal(model, fabric) == model_proposal(model, fabric)
+}
+
+test "with a sample, the proposal is the best run that has its count, if there's one" (
+  drawn: FewSizes,
+  drawn_fabric: DrawnFabric,
+  is_rising: Bool,
+  pick: u16,
+) {
+  fabric = drawn_fabric.fabric()
+  sizes = model_sizes(drawn, is_rising)
+  runs = model_runs(sizes, fabric)
+  written = runs[Int(pick) % runs.size]
+  all_good = List.filled_by(sizes.size, at => ModelSize { ..sizes[at], stitches: written[at] })
+  for sample in 0..sizes.size {
+    var sample_good = copy sizes
+    sample_good[sample] = all_good[sample]
+    for model in [sizes, sample_good, all_good] {
+      expect real_proposal(model, fabric, sample) == model_proposal(model, fabric, sample)
+    }
+  }
+}
+
+// Generated samples are seldom the farther of two nearest counts, or in another size's way.
+test "the proposal is the best run for every sample among three narrow bands" {
+  fabric = Fabric { gauge: 4, repeat: 7, edge: 1, other_edges: [4] }
+  sample = each(0..3)
+  stitches = each(8, 9, 11, 15, 18)
+  var choices = List<ModelSize>()
+  for (low, high) in [(9, 9), (10, 10), (8, 11), (12, 12), (12, 14), (14, 14), (11, 18), (16, 16)] {
+    choices.push(ModelSize { body: 8, low, high, stitches })
+  }
+
+  for small in choices {
+    for medium in choices {
+      for large in choices {
+        model = [small, medium, large]
+        expect (model, real_proposal(model, fabric, sample))
+          == (model, model_proposal(model, fabric, sample))
+      }
+    }
+  }
 }
 
 type ManySizes = List<Drawn> where 1 <= it.size <= 12
