@@ -304,7 +304,19 @@ fn can_keep(part: Part, windows: [Window], sample: Int) -> Bool {
   fit.is_in_pattern(part.fabric, count)
     and windows[sample].least <= count
     and windows[sample..].all(window => count <= window.most)
+    and not would_break_rule_8(part, part.sizes[sample])
 }
+
+// Without its other edge, this count would break the repeat and the size would get a nearer one.
+// So if it were kept, allowing that edge would have left the size farther from its band.
+fn would_break_rule_8(part: Part, sample: GarmentSize) -> Bool {
+  not has_usual_edge(part.fabric, sample.stitches)
+    and fit.can_be_nearer(part.fabric, sample, sample.stitches)
+    and part.sizes.map(size => size.body + size.least_ease).is_sorted()
+    and part.sizes.map(size => size.body + size.most_ease).is_sorted()
+}
+
+fn has_usual_edge(fabric: Fabric, count: Int) -> Bool { (count - fabric.edge) % fabric.repeat == 0 }
 
 // The counts in a window, smallest first.
 fn counts_in(fabric: Fabric, window: Window) -> List<Int> {
@@ -381,10 +393,9 @@ fn cheapest_under(part: Part, at: Int, row: [Choice], next: Int?) -> Choice {
 
 fn size_cost(fabric: Fabric, size: GarmentSize, count: Int) -> Cost {
   is_changed = count != size.stitches
-  has_usual_edge = (count - fabric.edge) % fabric.repeat == 0
   Cost {
     outside_bands: fit.miss(fabric, size, count).abs(),
-    new_edges: if is_changed and not has_usual_edge { 1 } else { 0 },
+    new_edges: if is_changed and not has_usual_edge(fabric, count) { 1 } else { 0 },
     changed_counts: if is_changed { 1 } else { 0 },
     off_center: (2 * fit.finished(count) - jumps.twice_middle(fabric, size)).abs(),
   }

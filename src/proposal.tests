@@ -109,6 +109,19 @@ test "a sample isn't kept if another size would have to shrink, or miss a band t
   expect proposed(plain, [sized(34, 0, 0, 34), sized(30, 0, 6, 33)], sample: 1) == [34, 34]
 }
 
+test "allowing the sample's edge doesn't leave it farther from its band" {
+  usual = Fabric { gauge: 4, repeat: 20, edge: 0 }
+  wider = Fabric { ..usual, other_edges: [10] }
+  sample = sized(24, 1.5, 2, 110)
+  expect proposed(usual, [sample], sample: 0) == [100]
+  expect proposed(wider, [sample], sample: 0) == [100]
+
+  // Rule 8 isn't at stake if the count is as near as any, has the usual edge, or the bands go down.
+  expect proposed(wider, [sized(24, 2, 2.5, 110)], sample: 0) == [110]
+  expect proposed(wider, [sized(24, 3, 3.25, 100)], sample: 0) == [100]
+  expect proposed(wider, [sample, sized(24, 1, 4, 110)], sample: 0) == [110, 110]
+}
+
 // The model works in whole stitches, at four to the inch, and tries every run of counts.
 type Small = Int where 0 <= it <= 7
 type SmallRepeat = Int where 2 <= it <= 5
@@ -227,7 +240,29 @@ fn model_best(sizes: [ModelSize], fabric: Fabric, runs: [List<Int>]) -> List<Int
 fn model_proposal(sizes: [ModelSize], fabric: Fabric, sample: Int? = none) -> List<Int> {
   runs = model_runs(sizes, fabric)
   with_sample = runs.filter(run => sample is some(at) and run[at] == sizes[at].stitches)
-  model_best(sizes, fabric, if with_sample.is_empty() { runs } else { with_sample })
+  if not with_sample.is_empty() {
+    best = model_best(sizes, fabric, with_sample)
+    if model_keeps_rule_8(sizes, fabric, sample, best) { return best }
+  }
+
+  model_best(sizes, fabric, runs)
+}
+
+// Only the sample's own edge is taken away, since trying every edge at every depth is too slow.
+fn model_keeps_rule_8(sizes: [ModelSize], fabric: Fabric, sample: Int?, run: [Int]) -> Bool {
+  if not (sizes.map(size => size.low).is_sorted() and sizes.map(size => size.high).is_sorted()) {
+    return true
+  }
+
+  edge = fabric.other_edges.first_where(
+    other => sample is some(at) and (run[at] - other) % fabric.repeat == 0
+  ) else return true
+  before = model_proposal(sizes, without_edge(fabric, edge), sample)
+  for at, size in sizes {
+    if model_cost([size], [run[at]]).0 > model_cost([size], [before[at]]).0 { return false }
+  }
+
+  true
 }
 
 fn real_proposal(model: [ModelSize], fabric: Fabric, sample: Int? = none) -> List<Int> {
@@ -396,14 +431,29 @@ test "if the bands never go down, one more edge leaves no size farther from its 
   }
 
   fabric = drawn_fabric.fabric()
-  after = real_proposal(model, fabric)
+  expect_no_edge_fits_worse(model, fabric, none)
+
+  counts = model_counts(model, fabric.repeat, fabric.edges())
+  for sample in 0..model.size {
+    for stitches in model_candidates(model[sample], counts) + [model[sample].stitches] {
+      model[sample].stitches = stitches
+      expect_no_edge_fits_worse(model, fabric, sample)
+    }
+  }
+}
+
+fn expect_no_edge_fits_worse(model: [ModelSize], fabric: Fabric, sample: Int?) {
+  after = real_proposal(model, fabric, sample)
   for edge in fabric.other_edges {
-    fewer = Fabric { ..fabric, other_edges: fabric.other_edges.filter(other => other != edge) }
-    before = real_proposal(model, fewer)
+    before = real_proposal(model, without_edge(fabric, edge), sample)
     for at, size in model {
       expect model_cost([size], [after[at]]).0 <= model_cost([size], [before[at]]).0
     }
   }
+}
+
+fn without_edge(fabric: Fabric, edge: pattern.Edge) -> Fabric {
+  Fabric { ..fabric, other_edges: fabric.other_edges.filter(other => other != edge) }
 }
 
 fn quarters(count: Int) -> pattern.Inches { pattern.Inches.units(250 * count) }
