@@ -6,7 +6,15 @@ import ./review { Graded, Grading, Review }
 
 pub data DrawnSize { body: u16, least_ease: u16, band_width: u16, stitches: u8 }
 pub type DrawnSizes = List<DrawnSize> where 1 <= it.size <= 6
-pub data DrawnPart { gauge: u16, repeat: u8, edge: u8, other_edges: u16?, sizes: DrawnSizes }
+
+pub data DrawnPart {
+  gauge: u16,
+  repeat: u8,
+  edge: u8,
+  other_edges: u16?,
+  sizes: DrawnSizes,
+  sample: u8?,
+}
 
 // The part is small enough for a quick search, with counts close enough to fit, miss and shrink.
 pub fn DrawnPart.part(self) -> Part {
@@ -37,7 +45,7 @@ pub fn DrawnPart.part(self) -> Part {
     })
   }
 
-  Part { kind: :chest, fabric, sizes }
+  Part { kind: :chest, fabric, sizes, sample: @sample.map(pick => Int(pick) % @sizes.size) }
 }
 
 // To the nearest hundredth, with a half going up.
@@ -105,7 +113,9 @@ pub fn notes_of(review: Review, at: Int) -> List<Text> {
     edge => List.filled_by(600, repeats => (repeats + 1) * fabric.repeat + edge)
   )
   size = review.part.sizes[at]
-  if counts.any(count => fit.miss(fabric, size, count).abs() < proposed.miss.abs()) {
+  if review.part.sample == at and proposed.count == size.stitches {
+    notes.push("Kept as the sample.")
+  } else if counts.any(count => fit.miss(fabric, size, count).abs() < proposed.miss.abs()) {
     why = if proposed.miss > 0 {
       "roomy, so as not to shrink"
     } else {

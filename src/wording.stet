@@ -96,6 +96,7 @@ pub fn gap_line(fabric: Fabric, grading: Grading) -> Text {
   grading.gaps.map(gap => span(fabric, gap)).join(", ")
 }
 
+const kept_as_sample = "Kept as the sample."
 const left_roomy = "Left roomy, so as not to shrink."
 const left_tight = "Left tight, so as not to outgrow the next size."
 
@@ -107,11 +108,15 @@ pub fn notes(review: Review, at: Int) -> List<Text> {
   claim result.has("{stitches} breaks the repeat.")
     == not fit.is_whole_repeats(review.part.fabric, stitches)
 
-  // Whenever some count is nearer the band than the proposed one, the row says why it wasn't used.
+  // Rule 9 of NOTES.md, and its converse.
   spec offered = review.proposed.sizes[at]
+  spec is_kept = review.part.sample == at and offered.count == stitches
+  claim result.has(kept_as_sample) == is_kept
+
+  // Whenever some count is nearer the band than the proposed one, the row says why it wasn't used.
   spec could_be_nearer = fit.has_nearer(review.part.fabric, review.part.sizes[at], offered.count)
-  claim result.has(left_roomy) == (could_be_nearer and offered.miss > 0)
-  claim result.has(left_tight) == (could_be_nearer and offered.miss < 0)
+  claim result.has(left_roomy) == (could_be_nearer and not is_kept and offered.miss > 0)
+  claim result.has(left_tight) == (could_be_nearer and not is_kept and offered.miss < 0)
 
   // The last note gives the proposed count's edge, exactly when that isn't the usual one.
   spec its_edge = review.makeups[at].edge
@@ -124,7 +129,9 @@ pub fn notes(review: Review, at: Int) -> List<Text> {
 
   var lines = List<Text>()
   if review.nearest[at] is some(counts) { lines.push(no_fit(fabric, counts)) }
-  if fit.can_be_nearer(fabric, review.part.sizes[at], proposed.count) {
+  if review.part.sample == at and proposed.count == written.count {
+    lines.push(kept_as_sample)
+  } else if fit.can_be_nearer(fabric, review.part.sizes[at], proposed.count) {
     lines.push(if proposed.miss > 0 { left_roomy } else { left_tight })
   }
 

@@ -1,7 +1,9 @@
 import ./pattern { Sizes }
 import ./samples { cables, lace, plain, sized }
 
-fn reviewed(fabric: Fabric, sizes: Sizes) -> Review { Review(Part { kind: :arm, fabric, sizes }) }
+fn reviewed(fabric: Fabric, sizes: Sizes, sample: Int? = none) -> Review {
+  Review(Part { kind: :arm, fabric, sizes, sample })
+}
 
 test "lengths are rounded to hundredths of an inch" {
   fabric = Fabric { ..plain, gauge: 6 }
@@ -98,4 +100,19 @@ test "a count with another edge says so last, after why a nearer one wasn't used
   expect notes(held_up, 1)
     == ["Left roomy, so as not to shrink.", "45 breaks the repeat.", "50 has an edge of 10."]
   expect (repeat_line(held_up), edge_line(held_up)) == ("2 (2)", "10 (10)")
+}
+
+test "the sample says that it's kept, and a size that it holds back says why" {
+  held_up = reviewed(plain, [sized(10.1, 0, 0, 11), sized(10.2, 0, 0, 10)], sample: 0)
+  expect notes(held_up, 0)[1..] == ["Kept as the sample."]
+  expect notes(held_up, 1)[1..] == ["Left roomy, so as not to shrink."]
+
+  held_down = reviewed(plain, [sized(10.8, 0, 0, 11), sized(10.9, 0, 0, 10)], sample: 1)
+  expect notes(held_down, 0)[1..] == ["Left tight, so as not to outgrow the next size."]
+  expect notes(held_down, 1)[1..] == ["Kept as the sample."]
+}
+
+test "a sample that can't be kept doesn't say that it was" {
+  expect notes(reviewed(cables, [sized(36, 1, 5, 201)], sample: 0), 0) == ["201 breaks the repeat."]
+  expect notes(reviewed(plain, [sized(30, 2, 4, 35)], sample: 0), 0).is_empty()
 }
