@@ -71,11 +71,11 @@ test "a file that can't be read or written is reported" with scenarios {
   })
 }
 
-// Patterns with other edges. Each has its report under the same name.
+// Patterns with other edges or a sample. Each has its report under the same name.
 const patterns = embed "../test/patterns/"
 const reports = embed "../test/expected/"
 
-test "patterns with other edges give the owner's reports" with scenarios {
+test "patterns with other edges or a sample give the owner's reports" with scenarios {
   with_tool(() => {
     for (name, contents) in patterns {
       (_, wanted) = reports.first_where(pair => pair.0 == name) else panic("it has a report")
@@ -96,6 +96,34 @@ test "a mistake in the other edges is reported on their line" with scenarios {
     ] {
       write_file("p.txt", one_size.utf8_lossy().replace("edges: 18 1", "edges: {edges}"))
       expect run_command("p.txt --text") == refusal(1, "p.txt:6: other edges: {problem}")
+    }
+  })
+}
+
+const raglan: [u8] = embed "../test/patterns/sample-raglan.txt"
+
+test "a mistake in the sample is reported on its line" with scenarios {
+  with_tool(() => {
+    for (name, problem) in [
+      ("m", `"m" isn't one of the sizes`),
+      ("M L", "expected one size, but found 2"),
+    ] {
+      write_file("p.txt", raglan.utf8_lossy().replace("sample: M", "sample: {name}"))
+      expect run_command("p.txt --text") == refusal(1, "p.txt:4: sample: {problem}")
+    }
+  })
+}
+
+test "a sample that can't be kept in one part is still kept in the others" with scenarios {
+  with_tool(() => {
+    // L's chest is loose though other counts fit, and its arm breaks the repeat.
+    write_file("p.txt", raglan.utf8_lossy().replace("sample: M", "sample: L"))
+    write_file("no-sample.txt", raglan.utf8_lossy().replace("sample: M", ""))
+    neck_row = "92   18.40  +0.80  fits\nXL"
+    without = run_command("no-sample.txt --text").stdout
+    expect without.count(neck_row) == 1
+    expect run_command("p.txt --text") == CommandResult {
+      stdout: without.replace(neck_row, "92   18.40  +0.80  fits  Kept as the sample.\nXL"),
     }
   })
 }
