@@ -81,6 +81,39 @@ spec fn keeps_rules(part: Part, counts: [Int]) -> Bool {
     and every at, count in counts { is_allowed(part, at, count) }
 }
 
+spec fn has_sample(part: Part, counts: [Int]) -> Bool {
+  part.sample is some(at) and counts.get(at) == Int(part.sizes[at].stitches)
+}
+
+// The sample's count has another edge, and could only be kept by breaking rule 8.
+spec fn is_barred_by_rule_8(part: Part) -> Bool {
+  at = part.sample else return false
+  size = part.sizes[at]
+  bands_never_fall(part)
+    and fit.has_nearer(part.fabric, size, size.stitches)
+    and not fit.has_edge(part.fabric, size.stitches, part.fabric.edge)
+}
+
+spec fn must_keep_sample(part: Part) -> Bool {
+  opaque
+  not is_barred_by_rule_8(part)
+    and any counts: List<Int> { keeps_rules(part, counts) and has_sample(part, counts) }
+}
+
+spec fn could_be_proposed(part: Part, counts: [Int]) -> Bool {
+  keeps_rules(part, counts) and if must_keep_sample(part) { has_sample(part, counts) }
+}
+
+spec fn is_sample_a_candidate(part: Part) -> Bool {
+  at = part.sample else return false
+  size = part.sizes[at]
+  is_whole_repeats(part.fabric, size.stitches)
+    and not is_below_candidates(part.fabric, size, size.stitches)
+    and not is_above_candidates(part.fabric, size, size.stitches)
+}
+
+spec fn is_kept(part: Part, at: Int) -> Bool { part.sample == at and must_keep_sample(part) }
+
 // How far the smallest `sizes` sizes are outside their bands, in all.
 spec fn total_distance(part: Part, counts: [Int], sizes: Int) -> Int {
   if sizes <= 0 { return 0 }
@@ -89,10 +122,10 @@ spec fn total_distance(part: Part, counts: [Int], sizes: Int) -> Int {
   total_distance(part, counts, sizes - 1) + distance(part.fabric, size, count)
 }
 
-// No run of counts that keeps the rules is nearer the bands.
+// No run of counts that keeps the rules, and any sample that must be kept, is nearer the bands.
 spec fn is_nearest_run(part: Part, counts: [Int]) -> Bool {
   every others: List<Int> {
-    if keeps_rules(part, others) {
+    if could_be_proposed(part, others) {
       total_distance(part, counts, counts.size) <= total_distance(part, others, others.size)
     }
   }
@@ -100,9 +133,21 @@ spec fn is_nearest_run(part: Part, counts: [Int]) -> Bool {
 
 pub fn propose(part: Part) -> List<Int> {
   claim keeps_rules(part, result)
+  claim has_sample(part, result) == must_keep_sample(part) by {
+    if bands_never_fall(part) { rising_bands_get_nearest_counts(part, result) }
+  }
+
+  claim if bands_never_fall(part)
+      and is_sample_a_candidate(part)
+      and not is_barred_by_rule_8(part) {
+    has_sample(part, result)
+  }
+
   claim is_nearest_run(part, result)
   claim every at, count in result { fits_if_it_can(part, at, count) }
-  claim every at in 0..result.size { is_as_near_as_order_allows(part, result, at) } by {
+  claim every at in 0..result.size {
+    is_kept(part, at) or is_as_near_as_order_allows(part, result, at)
+  } by {
     nearest_run_has_nearest_counts(part, result, at)
   }
 
@@ -116,6 +161,7 @@ pub fn propose(part: Part) -> List<Int> {
   }
 
   windows = windows_for(part)
+  proof rising_bands_leave_room(part, windows)
   found = search(part, around_sample(part, windows))
   written = part.written_counts()
   prove if has_nothing_wrong(part, written) { keeps_rules(part, written) } by {
@@ -129,7 +175,7 @@ pub fn propose(part: Part) -> List<Int> {
 
 // Rule 8 of NOTES.md, for any number of added edges.
 pub proof fn more_edges_never_fit_worse(part: Part, wider: Part) {
-  require bands_never_fall(part), wider.sizes == part.sizes
+  require bands_never_fall(part), wider.sizes == part.sizes, wider.sample == part.sample
   require wider.fabric.gauge == part.fabric.gauge, wider.fabric.repeat == part.fabric.repeat
   require wider.fabric.edge == part.fabric.edge
   require every edge in part.fabric.other_edges { wider.fabric.other_edges.has(edge) }
@@ -146,11 +192,20 @@ pub proof fn more_edges_never_fit_worse(part: Part, wider: Part) {
   prove every count: Int {
     if is_whole_repeats(part.fabric, count) { is_whole_repeats(wider.fabric, count) }
   }
+
+  if propose(part) returns narrow_counts {
+    if propose(wider) returns wide_counts {
+      sample_never_blocks_fewer_edges(part, wider, narrow_counts)
+      prove every at, size in wider.sizes {
+        not is_nearer(wider.fabric, size, narrow_counts[at], wide_counts[at])
+      }
+    }
+  }
 }
 
 fn search(part: Part, windows: [Window]) -> List<Int> {
-  proved require are_windows_of(part, windows)
-  claim keeps_rules(part, result)
+  proved require are_search_windows_of(part, windows)
+  claim could_be_proposed(part, result)
   claim is_nearest_run(part, result)
 
   rows = running_costs(part, windows)
@@ -239,9 +294,25 @@ spec fn bands_never_fall(part: Part) -> Bool {
   }
 }
 
+// Only the sample keeps a size from a nearer count, and only from one that's nearer for it too.
 spec fn is_nearest_for_each_size(part: Part, counts: [Int]) -> Bool {
-  counts.size == part.sizes.size
-    and every at, size in part.sizes { not fit.has_nearer(part.fabric, size, counts[at]) }
+  counts.size == part.sizes.size and every at, size in part.sizes {
+    every count: Int {
+      if is_nearer(part.fabric, size, count, counts[at]) { is_blocked_by_sample(part, at, count) }
+    }
+  }
+}
+
+spec fn is_nearer(fabric: Fabric, size: GarmentSize, count: Int, other: Int) -> Bool {
+  is_whole_repeats(fabric, count) and distance(fabric, size, count) < distance(fabric, size, other)
+}
+
+spec fn is_blocked_by_sample(part: Part, at: Int, count: Int) -> Bool {
+  sample = part.sample else return false
+  size = part.sizes[sample]
+  must_keep_sample(part)
+    and is_nearer(part.fabric, size, count, size.stitches)
+    and if count > size.stitches { at <= sample } else { at >= sample }
 }
 
 // The chart would mark no broken repeat, miss, uneven jump or uncovered body.
@@ -285,6 +356,9 @@ fn windows_for(part: Part) -> List<Window> {
 // Leaves the sample only its written count, and the larger sizes none below that. If it can't be
 // kept, the windows stay as they are.
 fn around_sample(part: Part, windows: [Window]) -> List<Window> {
+  proved require are_windows_of(part, windows)
+  claim are_search_windows_of(part, result)
+
   sample = part.sample else return windows
   if not can_keep(part, windows, sample) { return windows }
 
@@ -300,23 +374,36 @@ fn around_sample(part: Part, windows: [Window]) -> List<Window> {
 
 // The smaller sizes need no test, since their windows start no higher than the sample's.
 fn can_keep(part: Part, windows: [Window], sample: Int) -> Bool {
+  proved require are_windows_of(part, windows) and part.sample == sample
+  claim result == must_keep_sample(part) by { windows_decide_sample(part, windows, sample) }
+
   count = Int(part.sizes[sample].stitches)
   fit.is_in_pattern(part.fabric, count)
     and windows[sample].least <= count
     and windows[sample..].all(window => count <= window.most)
-    and not would_break_rule_8(part, part.sizes[sample])
+    and not would_break_rule_8(part, sample)
 }
 
 // Without its other edge, this count would break the repeat and the size would get a nearer one.
 // So if it were kept, allowing that edge would have left the size farther from its band.
-fn would_break_rule_8(part: Part, sample: GarmentSize) -> Bool {
-  not has_usual_edge(part.fabric, sample.stitches)
-    and fit.can_be_nearer(part.fabric, sample, sample.stitches)
+fn would_break_rule_8(part: Part, sample: Int) -> Bool {
+  proved require part.sample == sample
+  claim if is_whole_repeats(part.fabric, part.sizes[sample].stitches) {
+    result == is_barred_by_rule_8(part)
+  }
+
+  knitted = part.sizes[sample]
+  not has_usual_edge(part.fabric, knitted.stitches)
+    and fit.can_be_nearer(part.fabric, knitted, knitted.stitches)
     and part.sizes.map(size => size.body + size.least_ease).is_sorted()
     and part.sizes.map(size => size.body + size.most_ease).is_sorted()
 }
 
-fn has_usual_edge(fabric: Fabric, count: Int) -> Bool { (count - fabric.edge) % fabric.repeat == 0 }
+fn has_usual_edge(fabric: Fabric, count: Int) -> Bool {
+  claim if is_whole_repeats(fabric, count) { result == fit.has_edge(fabric, count, fabric.edge) }
+
+  (count - fabric.edge) % fabric.repeat == 0
+}
 
 // The counts in a window, smallest first.
 fn counts_in(fabric: Fabric, window: Window) -> List<Int> {
