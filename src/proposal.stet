@@ -152,6 +152,7 @@ pub fn propose(part: Part) -> List<Int> {
   }
 
   claim if bands_never_fall(part) { is_nearest_for_each_size(part, result) } by {
+    // Rule 8 rests on this.
     rising_bands_get_nearest_counts(part, result)
   }
 
@@ -186,11 +187,6 @@ pub proof fn more_edges_never_fit_worse(part: Part, wider: Part) {
           <= distance(part.fabric, size, narrow_counts[at])
       }
     }
-  }
-
-  prove bands_never_fall(wider)
-  prove every count: Int {
-    if is_whole_repeats(part.fabric, count) { is_whole_repeats(wider.fabric, count) }
   }
 
   if propose(part) returns narrow_counts {

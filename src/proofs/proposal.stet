@@ -362,7 +362,6 @@ proof fn rising_bands_leave_room(part: Part, windows: [Window]) {
 
   if part.sample is some(sample) and bands_never_fall(part) and is_sample_a_candidate(part) {
     spec kept = Int(part.sizes[sample].stitches)
-    rising_bands_allow_candidates(part, sample, kept)
     prove every at in sample..windows.size { kept <= windows[at].most } by {
       bands_rise_between(part, sample, at)
       rising_bands_allow_candidates(part, at, kept)
@@ -394,7 +393,6 @@ proof fn sample_never_blocks_fewer_edges(part: Part, wider: Part, counts: [Int])
     if fit.has_nearer(wider.fabric, size, size.stitches) {
       kept_sample_is_a_candidate(wider, sample)
       prove fit.has_edge(part.fabric, size.stitches, part.fabric.edge)
-      prove is_sample_a_candidate(part) and not is_barred_by_rule_8(part)
       run_is_never_blocked(wider, counts, sample)
     }
   }
