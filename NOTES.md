@@ -5,10 +5,10 @@ The sample is meant to keep its count, but some counts can't be kept without bre
 Its ticket doesn't lift those rules, so they come first. That part is then graded as if the file had
 no sample, and the other two parts still keep theirs.
 
-1. **Should a sample be kept though it breaks the repeat, or misses a band that it could fit?** Today
-   it isn't, by rules 1 and 3. Nor is it kept if it's beyond the nearest count on its side of a band
-   that none fits, or if another size would then have to shrink or break rule 3. That last case only
-   arises where the bands go down.
+1. **Should a sample be kept though it breaks the repeat, or isn't a count that rule 3 offers?** Today
+   it isn't, by rules 1 and 3. So a sample that came out a little loose is changed, if another count
+   fits. Nor is it kept if another size would then have to shrink or break rule 3, which only happens
+   where the bands go down.
 2. **Should a sample with another edge be kept, if it's the farther of the two nearest counts?** Today
    it isn't if the bands never go down, by rule 8. Take a repeat of 20, a band of 102 to 104 stitches
    and a sample of 110. That breaks the repeat, so I'm offered 100. If allowing an edge of 10 kept the

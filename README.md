@@ -52,6 +52,7 @@ pattern, 2 for a wrong command line or an unreadable file, and 3 if the output c
 |-|-|-|
 | `title` | The chart's title. It's optional | |
 | `sizes` | A one-word name for each size, smallest first | |
+| `sample` | The size that you've knitted, which keeps its counts. It's optional | One of the sizes |
 | `gauge` | Stitches per inch. A part may have its own | 0.001 to 100 |
 | `repeat` | Stitches in one pattern repeat, or 1 for plain fabric | 1 to 1000 |
 | `edge` | Stitches besides the repeats. It's 0 if left out | 0 to 1000 |
@@ -94,6 +95,27 @@ List at least one, in any order. They may be below the usual edge, but none may 
 twice. The widest and the narrowest, the usual one included, have to be less than a whole repeat
 apart, so that a count can be made in only one way.
 
+### The sample
+
+If you've already knitted one size, name it at the top of the file, before or after `sizes`, and
+spelled exactly as it is there:
+
+    sizes: S M L
+    sample: M
+
+In the chest, the arm and the neck, that size keeps the count that you wrote, and the other sizes are
+graded around it. Its row says "Kept as the sample.", and its fit and jumps are judged like any other's.
+
+**Look for that note in each part,** because the rules in [NOTES.md](NOTES.md) come first. A part is
+graded as if there were no sample, and has no such note, if the sample's count:
+- breaks the repeat. Listing its edge under `other edges` may cure that.
+- isn't one that its size could be offered: it misses a band that another count fits, say, or isn't
+  the nearest on its side of a band that none fits. Widening that size's ease cures that.
+- would make another size shrink, or take a count that it couldn't be offered. That only happens
+  where the target bands go down as the sizes go up.
+- has one of the other edges and is the farther of the two nearest counts, while the bands never go
+  down. Allowing an edge would otherwise have made the fit worse.
+
 ## What's proved, and what's tested
 
 Proved of the proposal, for every pattern:
@@ -104,11 +126,18 @@ Proved of the proposal, for every pattern:
   highest of the smaller sizes' least candidates.
 - So if any count fits a size, the proposed one isn't too tight. It fits too, unless every count that
   does would be too tight for a smaller size.
-- No other counts that keep those rules have less total distance outside the bands.
-- No size could have a count nearer its band without getting out of order with a neighbor's. So a
-  size that no count fits gets the nearer of the two, unless the order of sizes needs another.
+- The sample keeps its written count exactly when some run of counts that keeps those rules has it,
+  except in the last case listed above. Apart from that case, if the bands never go down, a sample
+  that's one of its size's candidates is always kept.
+- No other counts that keep those rules, and the sample if it's kept, have less total distance outside
+  the bands.
+- No size but a kept sample could have a count nearer its band without getting out of order with a
+  neighbor's. So any other size that no count fits gets the nearer of the two, unless the order of
+  sizes needs another.
 - If neither end of the target band ever goes down as the sizes go up, every size gets a count as
-  near its band as any there is. So allowing more edges then never leaves a size farther from its band.
+  near its band as any there is. The only exceptions are a kept sample that could itself be nearer, and
+  the sizes that it keeps from a nearer count. With a sample or without, allowing more edges then
+  never leaves a size farther from its band.
 - If a part has no broken repeat, miss, uneven jump or uncovered body, all of its counts are kept.
 - Written counts that keep the first three rules are only changed for the better: less distance
   outside the bands, or else fewer uneven jumps, or else less width of uncovered bodies. Adding up
@@ -129,9 +158,11 @@ Proved of the findings that the chart and the table are made from, as written an
 - A body between the smallest and the largest is found uncovered exactly when no size gives it the
   desired ease. The gaps are in order, and none is empty or touches another.
 - The words chosen for a row have "fits", "tight", "loose", "No count fits" and "breaks the repeat"
-  exactly when that was found, and "Left roomy" or "Left tight" exactly when some count is nearer
-  the band than the proposed one. They end by giving the proposed count's edge exactly when that
-  isn't the usual one. Putting them on the row is only tested.
+  exactly when that was found. They have "Kept as the sample." exactly when the row is the sample's
+  and its proposed count is the written one. Any other row has "Left roomy" or "Left tight" exactly
+  when some count is nearer the band than the proposed one. They end by giving the proposed count's
+  edge exactly when that isn't the usual one. The order of the other notes, and putting them on the
+  row, are only tested.
 
 Proved of saving: the command changes files only by saving its output, and saves to a path only after
 the system has said that it isn't the pattern file. That the system sees through another spelling, a
@@ -142,13 +173,15 @@ These proofs start from the pattern as it was read, and cover runs that finish. 
 the file is read, and overflow and indexes at run time.
 
 Only tested:
-- Reading the file, including that generated patterns read back as they were written.
+- Reading the file, including which size is the sample, and that generated patterns read back as they
+  were written.
 - That the chart and the table show the findings, in the right places, totaled and rounded properly,
   and the note on a count that's changed though it fits. Both are compared with the findings on
   generated patterns.
 - The choice among counts that are equally near the bands: by uneven jumps, changed counts that have
   another edge, room between sizes, changes, distance from the middles, and then roominess. It's
-  compared with a search of every run of counts that keeps the rules, on patterns of up to four sizes.
+  compared with a search of every run of counts that keeps the rules, on patterns of up to four sizes,
+  with each size as the sample and with none.
 - That no text on the chart overlaps or leaves the page, with up to 999 other edges. The test uses
   Helvetica's widths, and measurements of ordinary length.
 - The exit codes, and that the largest inputs finish.
