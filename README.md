@@ -110,7 +110,7 @@ graded around it. Its row says "Kept as the sample.", and its fit and jumps are 
 graded as if there were no sample, and has no such note, if the sample's count:
 - breaks the repeat. Listing its edge under `other edges` may cure that.
 - isn't one that its size could be offered: it misses a band that another count fits, say, or isn't
-  the nearest on its side of a band that none fits. Widening that size's ease cures that.
+  the nearest on its side of a band that none fits. Widening that size's ease may cure that.
 - would make another size shrink, or take a count that it couldn't be offered. That only happens
   where the target bands go down as the sizes go up.
 - has one of the other edges and is the farther of the two nearest counts, while the bands never go
