@@ -118,30 +118,43 @@ graded as if there were no sample, and has no such note, if the sample's count:
 
 ## What's proved, and what's tested
 
-Proved of the proposal, for every pattern:
-- Every proposed count is a whole number of repeats, at least one, plus an allowed edge.
-- Proposed counts, and so their measurements, never shrink as sizes go up.
-- Each size gets one of its candidates: a count that fits, or if none does, the nearest on either
-  side. The one exception is a size whose candidates are all below a smaller size's. It gets the
-  highest of the smaller sizes' least candidates.
-- So if any count fits a size, the proposed one isn't too tight. It fits too, unless every count that
+The proofs start from the pattern as it was read, and don't rule out a crash. Ranges are checked as
+the file is read, and overflow and indexes at run time.
+
+Every proposal is proved to keep three rules:
+1. Every count is a whole number of repeats, at least one, plus an allowed edge.
+2. The counts, and so their measurements, never shrink as sizes go up.
+3. Each size gets one of its *candidates*: a count that fits, or if none does, the nearest on either
+   side. The one exception is a size whose candidates are all below a smaller size's. It gets the
+   highest of the smaller sizes' least candidates.
+
+Below, the bands *never go down* if neither end of the target band does as the sizes go up.
+
+Proved of the sample, in each part:
+- It isn't kept if it has one of the other edges, some count is nearer its band, and the bands never
+  go down.
+- Otherwise it's kept exactly when all the sizes can still keep the three rules. If the bands never go
+  down, it only has to be one of its size's candidates.
+
+Proved of how the proposal fits:
+- If any count fits a size, the proposed one isn't too tight. It fits too, unless every count that
   does would be too tight for a smaller size.
-- The sample keeps its written count exactly when some run of counts that keeps those rules has it,
-  except in the last case listed above. Apart from that case, if the bands never go down, a sample
-  that's one of its size's candidates is always kept.
-- No other counts that keep those rules, and the sample if it's kept, have less total distance outside
-  the bands.
+- No other counts that keep the three rules, and the sample if it's kept, have less total distance
+  outside the bands.
 - No size but a kept sample could have a count nearer its band without getting out of order with a
-  neighbor's. So any other size that no count fits gets the nearer of the two, unless the order of
-  sizes needs another.
-- If neither end of the target band ever goes down as the sizes go up, every size gets a count as
-  near its band as any there is. The only exceptions are a kept sample that could itself be nearer, and
-  the sizes that it keeps from a nearer count. With a sample or without, allowing more edges then
-  never leaves a size farther from its band.
+  neighbor's.
+- If the bands never go down, every size gets a count as near its band as any there is. The only
+  exceptions are a kept sample that could itself be nearer, and the sizes that it keeps from a nearer
+  count.
+- If the bands never go down, allowing more edges never leaves a size farther from its band, with a
+  sample or without.
+
+Proved of when your counts are changed:
 - If a part has no broken repeat, miss, uneven jump or uncovered body, all of its counts are kept.
-- Written counts that keep the first three rules are only changed for the better: less distance
+- If all of a part's counts keep the three rules, they're only changed for the better: less distance
   outside the bands, or else fewer uneven jumps, or else less width of uncovered bodies. Adding up
-  those jumps and that width is only tested.
+  those jumps and that width, and putting the jumps first, are only tested. If even one count breaks a
+  rule, the proposal may have more uneven jumps or wider gaps than you wrote.
 
 Proved of the findings that the chart and the table are made from, as written and as proposed:
 - The written counts are the designer's, and the proposed ones are those above.
@@ -150,34 +163,34 @@ Proved of the findings that the chart and the table are made from, as written an
 - A count is found to break the repeat exactly when it isn't one or more whole repeats plus an
   allowed edge.
 - The repeats and the edge that are found for a size make up exactly its proposed count, with at least
-  one repeat and an allowed edge. The repeats never go down as the sizes go up. Listing them is only
-  tested.
+  one repeat and an allowed edge. The repeats never go down as the sizes go up.
 - Each jump is from the size before, and is uneven exactly when NOTES.md says it is.
 - A size is found to have no fitting count exactly when it has none. The counts then given are the
   nearest on either side, or just the smallest count if even that is too loose.
 - A body between the smallest and the largest is found uncovered exactly when no size gives it the
   desired ease. The gaps are in order, and none is empty or touches another.
-- The words chosen for a row have "fits", "tight", "loose", "No count fits" and "breaks the repeat"
-  exactly when that was found. They have "Kept as the sample." exactly when the row is the sample's
-  and its proposed count is the written one. Any other row has "Left roomy" or "Left tight" exactly
-  when some count is nearer the band than the proposed one. They end by giving the proposed count's
-  edge exactly when that isn't the usual one. The order of the other notes, and putting them on the
-  row, are only tested.
+
+Proved of the words chosen for a row:
+- They have "fits", "tight", "loose", "No count fits" and "breaks the repeat" exactly when that was
+  found.
+- They have "Kept as the sample." exactly when the row is the sample's and its proposed count is the
+  written one.
+- Any other row has "Left roomy" or "Left tight" exactly when some count is nearer the band than the
+  proposed one.
+- The last note gives the proposed count's edge exactly when that isn't the usual one.
 
 Proved of saving: the command changes files only by saving its output, and saves to a path only after
 the system has said that it isn't the pattern file. That the system sees through another spelling, a
 symbolic link or a hard link is only tested. Nothing stops another program from moving the files in
 between, or a shell's `>` from emptying the pattern.
 
-These proofs start from the pattern as it was read, and cover runs that finish. Ranges are checked as
-the file is read, and overflow and indexes at run time.
-
 Only tested:
 - Reading the file, including which size is the sample, and that generated patterns read back as they
   were written.
-- That the chart and the table show the findings, in the right places, totaled and rounded properly,
-  and the note on a count that's changed though it fits. Both are compared with the findings on
-  generated patterns.
+- That the chart and the table show those findings and words in the right places, with the numbers
+  listed, totaled and rounded properly. Both are compared with the findings on generated patterns.
+- The numbers in "No count fits", the note on a count that's changed though it fits, and the order of
+  a row's notes, apart from the edge's.
 - The choice among counts that are equally near the bands: by uneven jumps, changed counts that have
   another edge, room between sizes, changes, distance from the middles, and then roominess. It's
   compared with a search of every run of counts that keeps the rules, on patterns of up to four sizes,
