@@ -40,6 +40,16 @@ test "the pattern file is never overwritten" with scenarios {
   })
 }
 
+const not_an_output = "--out names a file that isn't a chart or a table"
+
+test "another pattern isn't overwritten, as by --out *.txt" with scenarios {
+  with_tool(() => {
+    write_file("a.txt", small_file)
+    expect run_command("--out a.txt small.txt") == refusal(2, not_an_output)
+    expect read_file("a.txt") == small_file
+  })
+}
+
 test "nothing is saved if the output can't be told from the pattern" with scenarios {
   with_tool(() => {
     expect run_command("small.txt -o small.txt/chart")

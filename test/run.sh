@@ -39,6 +39,11 @@ ln pattern.txt hard-link.txt
 expect_exit 2 "$PROGRAM" pattern.txt --out hard-link.txt
 cmp pattern.txt "$examples/harbor.txt"
 
+# So does one that's piped in.
+cat pattern.txt | expect_exit 2 "$PROGRAM" /dev/stdin --out pattern.txt
+expect_text err "--out names a file that isn't a chart or a table"
+cmp pattern.txt "$examples/harbor.txt"
+
 expect_exit 2 "$PROGRAM" missing
 expect_text err 'no such file or folder'
 
