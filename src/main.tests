@@ -1,4 +1,5 @@
 // These tests run the real main on a simulated machine.
+import file_details
 import server/scenarios { CommandResult, read_file, run_command, write_file }
 import ./samples { small_file }
 
@@ -48,6 +49,53 @@ test "another pattern isn't overwritten, as by --out *.txt" with scenarios {
     expect run_command("--out a.txt small.txt") == refusal(2, not_an_output)
     expect read_file("a.txt") == small_file
   })
+}
+
+const table_legend = "Measurements are in inches, and ! marks an uneven jump."
+
+// Files that are made of these include patterns, charts, tables and near misses of each.
+const file_pieces: List<Text> = [
+  "\n",
+  "\r\n",
+  "\r",
+  "# ",
+  "\u{FEFF}",
+  "<sv",
+  "<svg",
+  table_legend,
+  "\n{table_legend}",
+  "\n{table_legend}\n",
+  small_file,
+]
+
+fn expect_only_outputs_replaced(contents: Str) {
+  with_tool(() => {
+    write_file("old", contents)
+    file_details.make_symlink("old", "link")
+    result = run_command("small.txt --text --out {each("old", "link")}")
+
+    if contents.is_empty()
+        or contents.starts_with("<svg")
+        or contents.lines().get(1) == table_legend {
+      expect (result, read_file("old")) == (CommandResult {}, small_report.utf8_lossy())
+
+      // Rule 6 of NOTES.md: what was lost wasn't a pattern.
+      expect reader.read_pattern(contents) fails reader.Mistake { .. }
+    } else {
+      expect (result, read_file("old")) == (refusal(2, not_an_output), contents)
+    }
+  })
+}
+
+test "a file is replaced exactly when it's empty, a chart or a table" (picks: List<u8>)
+    with scenarios {
+  expect_only_outputs_replaced(
+    picks.map(pick => file_pieces[Int(pick) % file_pieces.size]).join("")
+  )
+}
+
+test "the same holds for every file of two pieces, alone or above a pattern" with scenarios {
+  expect_only_outputs_replaced(each(file_pieces) + each(file_pieces) + each("", "\n{small_file}"))
 }
 
 test "nothing is saved if the output can't be told from the pattern" with scenarios {
