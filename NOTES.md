@@ -29,7 +29,7 @@ one of its `other edges`.
    fits is never too tight, and is only loose if every such count is too tight for a smaller size.
 4. I'm told that no count fits exactly when none does, and I'm shown the nearest on either side.
 5. A body is shown as uncovered exactly when no size gives it the ease that I asked for.
-6. Saving a chart never overwrites my pattern file.
+6. `--out` never replaces a pattern, whichever one I'm charting. A shell's `>` isn't covered.
 7. If my counts keep rules 1 to 3, they're only changed for the better: less distance outside the
    bands, or else fewer uneven jumps, or else less width of uncovered bodies. So if the chart finds
    nothing wrong with a part, I keep all of its counts.

@@ -14,7 +14,17 @@ and marks the nearest count on either side.
     tmp/main examples/harbor.txt --text            # the same findings, as a table
 
 It exits with 0 once it has written its output, however the sweater fits, with 1 for a mistake in the
-pattern, 2 for a wrong command line or an unreadable file, and 3 if the output couldn't be saved.
+pattern, 2 for a wrong command line, an unreadable file or a file that `--out` won't replace, and 3 if
+the output couldn't be saved.
+
+`--out` never replaces a pattern. It replaces an existing ordinary file only if that's empty, begins
+with `<svg`, or has the table's "Measurements are in inches, and ! marks an uneven jump." as its second
+line. Any other is left untouched, even through a link, and so is one that can't be read. New files,
+pipes and devices are just written. That has limits:
+- Any picture that begins with `<svg` is replaced, and so is a table that you've added notes to.
+- A shell's `>` empties its file before the command starts, even if that's a pattern.
+- `/dev/stdout` and `/dev/stderr` are written wherever the shell has sent them. A link of your own to
+  one of them is judged by the file that it ends at.
 
 ## The pattern file
 
@@ -180,9 +190,10 @@ Proved of the words chosen for a row:
 - The last note gives the proposed count's edge exactly when that isn't the usual one.
 
 Proved of saving: the command changes files only by saving its output, and saves to a path only after
-the system has said that it isn't the pattern file. That the system sees through another spelling, a
-symbolic link or a hard link is only tested. Nothing stops another program from moving the files in
-between, or a shell's `>` from emptying the pattern.
+the system has said that it isn't the pattern file, and the check of what's there has passed. That the
+check passes just the files listed above, that none of those is a pattern, and that the system sees
+through another spelling, a symbolic link or a hard link, are only tested. Nothing stops another
+program from changing the file between the check and the save.
 
 Only tested:
 - Reading the file, including which size is the sample, and that generated patterns read back as they

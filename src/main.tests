@@ -1,6 +1,6 @@
 // These tests run the real main on a simulated machine.
 import file_details
-import server/scenarios { CommandResult, read_file, run_command, write_file }
+import server/scenarios { CommandResult, read_file, read_file_bytes, run_command, write_file }
 import ./samples { small_file }
 
 const small_report: [u8] = embed "../test/expected/small.txt"
@@ -96,6 +96,38 @@ test "a file is replaced exactly when it's empty, a chart or a table" (picks: Li
 
 test "the same holds for every file of two pieces, alone or above a pattern" with scenarios {
   expect_only_outputs_replaced(each(file_pieces) + each(file_pieces) + each("", "\n{small_file}"))
+}
+
+test "a saved chart or table is replaced by either, however long its title" with scenarios {
+  with_tool(() => {
+    // A file is first read 4,096 bytes at a time.
+    title = "é".repeat(each(1, 2019, 2020, 2040, 2048, 50_000))
+    write_file("p.txt", small_file.replace("Test Pullover", title))
+    expect run_command("p.txt -o saved {each("", "--text")}") == CommandResult {}
+    second = "small.txt {each("", "--text")}"
+    expect run_command("{second} -o saved") == CommandResult {}
+    expect read_file("saved") == run_command(second).stdout
+  })
+}
+
+test "a file that isn't text is left alone" with scenarios {
+  with_tool(() => {
+    photo: List<u8> = [255, 216, 10, 255, 0]
+    write_file("photo", photo)
+    expect run_command("small.txt -o photo") == refusal(2, not_an_output)
+    expect read_file_bytes("photo") == photo
+  })
+}
+
+test "a file that can be written but not read is left alone" with scenarios {
+  with_tool(() => {
+    contents = each("", "<svg", small_file)
+    write_file("locked", contents)
+    file_details.chmod("locked", 0o200)
+    expect run_command("small.txt -o locked") == refusal(2, `"locked": access is denied`)
+    file_details.chmod("locked", 0o600)
+    expect read_file("locked") == contents
+  })
 }
 
 test "nothing is saved if the output can't be told from the pattern" with scenarios {

@@ -6,9 +6,12 @@ import ./pattern { Pattern }
 import ./review { Graded, Review }
 import ./wording
 
+// A saved table is recognized by this second line, so after a change --out would refuse older ones.
+pub const legend = "Measurements are in inches, and ! marks an uneven jump."
+
 pub fn write(sweater: Pattern) -> Text {
   var out = "{printf.replace_control_chars(sweater.title)}\n"
-  out.add("Measurements are in inches, and ! marks an uneven jump.\n")
+  out.add("{legend}\n")
   for part in sweater.parts { out.add("\n{part_report(Review(part))}") }
   out
 }

@@ -44,6 +44,29 @@ cat pattern.txt | expect_exit 2 "$PROGRAM" /dev/stdin --out pattern.txt
 expect_text err "--out names a file that isn't a chart or a table"
 cmp pattern.txt "$examples/harbor.txt"
 
+# And so does one that isn't being charted.
+for name in pattern.txt link.txt hard-link.txt; do
+  expect_exit 2 "$PROGRAM" "$examples/harbor.txt" --out "$name"
+  cmp "$name" "$examples/harbor.txt"
+done
+
+# Devices, pipes and a link to a new file are written without being read.
+expect_exit 0 "$PROGRAM" pattern.txt --out /dev/null
+mkfifo pipe
+timeout 60 cat pipe > piped.svg &
+expect_exit 0 "$PROGRAM" pattern.txt --out pipe
+wait
+cmp piped.svg chart.svg
+ln -s new.svg dangling.svg
+expect_exit 0 "$PROGRAM" pattern.txt --out dangling.svg
+cmp new.svg chart.svg
+
+# A standard stream is added to, whatever its file already holds.
+echo earlier > log
+"$PROGRAM" pattern.txt --out /dev/stdout >> log
+"$PROGRAM" pattern.txt --out /dev/stderr 2>> log
+echo earlier | cat - chart.svg chart.svg | cmp - log
+
 expect_exit 2 "$PROGRAM" missing
 expect_text err 'no such file or folder'
 
