@@ -37,6 +37,8 @@ one of its `other edges`.
    leaves any size farther from its band.
 9. Wherever I read "Kept as the sample.", the row is the sample's, and its proposed count is the one
    that I wrote.
+10. A row says "Sample not kept" exactly when it's the sample's and its proposed count isn't the one
+    that I wrote.
 
 ## Other rules
 - Both ends of a target band count as fitting. Fit is judged exactly, and only what's printed is

@@ -113,6 +113,10 @@ pub fn notes(review: Review, at: Int) -> List<Text> {
   spec is_kept = review.part.sample == at and offered.count == stitches
   claim result.has(kept_as_sample) == is_kept
 
+  // Rule 10 of NOTES.md.
+  spec is_changed_sample = review.part.sample == at and offered.count != stitches
+  claim result.any(line => line.starts_with("Sample not kept")) == is_changed_sample
+
   // Whenever some count is nearer the band than the proposed one, the row says why it wasn't used.
   spec could_be_nearer = fit.has_nearer(review.part.fabric, review.part.sizes[at], offered.count)
   claim result.has(left_roomy) == (could_be_nearer and not is_kept and offered.miss > 0)
