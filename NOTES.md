@@ -1,20 +1,7 @@
 # Notes
 
 ## Open questions about the spec
-The sample is meant to keep its count, but some counts can't be kept without breaking a rule below.
-Its ticket doesn't lift those rules, so they come first. That part is then graded as if the file had
-no sample, and the other two parts still keep theirs.
-
-1. **Should a sample be kept though it breaks the repeat, or isn't a count that rule 3 offers?** Today
-   it isn't, by rules 1 and 3. So a sample that came out a little loose is changed, if another count
-   fits. Nor is it kept if another size would then have to shrink or break rule 3, which only happens
-   where the bands go down.
-2. **Should a sample with another edge be kept, if it's the farther of the two nearest counts?** Today
-   it isn't if the bands never go down, by rule 8. Take a repeat of 20, a band of 102 to 104 stitches
-   and a sample of 110. That breaks the repeat, so I'm offered 100. If allowing an edge of 10 kept the
-   110, it would leave the size farther from its band. With the usual edge, the farther count is kept.
-3. **Should the row say that the sample wasn't kept?** Today it only lacks "Kept as the sample.", since
-   nothing else in the output was to change.
+None.
 
 ## Rules that must always hold
 A *count* here is one or more whole repeats plus an edge that I allowed: the part's usual `edge`, or
@@ -54,6 +41,9 @@ one of its `other edges`.
 - In each part, the sample keeps its written count unless that would break rule 1, 2, 3 or 8. The
   search is then among the runs of counts that have it, and rule 7 applies as ever. Its row says
   "Kept as the sample.", after "No count fits" and before the note of an edge.
+- "Sample not kept" follows "No count fits", and precedes "Left roomy", "Left tight" and the note of an
+  edge. On its row it replaces "70 breaks the repeat." and "76 fits, but 72 suits the other sizes
+  better."
 - A size that no count fits is still given one: the nearer of the two, unless the order of sizes
   needs another or it's kept as the sample. Whenever a count nearer the band isn't used, the row says
   that the size was left roomy or left tight, and why, or else that it was kept as the sample.
@@ -63,6 +53,8 @@ one of its `other edges`.
 - However many edges a part has, no text on the chart overlaps other text or leaves the page.
 
 ### Settled by the owner
+- **Rules 1, 2, 3 and 8 outrank the sample.** A part where they clash is graded as if the file had no
+  sample, and the other parts still keep theirs.
 - **Edge stitches add to the finished measurement,** which is the whole count divided by the gauge.
   Stitches that vanish into a seam should be left out of the file.
 - **The order of sizes outranks the target band.** If a larger size's band lies wholly below a

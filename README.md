@@ -116,15 +116,19 @@ spelled exactly as it is there:
 In the chest, the arm and the neck, that size keeps the count that you wrote, and the other sizes are
 graded around it. Its row says "Kept as the sample.", and its fit and jumps are judged like any other's.
 
-**Look for that note in each part,** because the rules in [NOTES.md](NOTES.md) come first. A part is
-graded as if there were no sample, and has no such note, if the sample's count:
-- breaks the repeat. Listing its edge under `other edges` may cure that.
-- isn't one that its size could be offered: it misses a band that another count fits, say, or isn't
-  the nearest on its side of a band that none fits. Widening that size's ease may cure that.
-- would make another size shrink, or take a count that it couldn't be offered. That only happens
-  where the target bands go down as the sizes go up.
-- has one of the other edges and is the farther of the two nearest counts, while the bands never go
-  down. Allowing an edge would otherwise have made the fit worse.
+Rules 1, 2, 3 and 8 of [NOTES.md](NOTES.md) come first, though. Where one of them rules out your count,
+that part is graded as if there were no sample, and the row gives the first of these that applies:
+- **"Sample not kept: 70 breaks the repeat."** Listing its edge under `other edges` may cure that.
+- **"Sample not kept: another count fits better than 201."** Your count misses a band that another
+  fits, or isn't the nearest on its side of a band that none fits. Widening that size's ease may cure
+  that. Or it has one of the other edges and is the farther of the two nearest counts, while the bands
+  never go down. Allowing an edge would otherwise have made the fit worse.
+- **"Sample not kept: 76 would put the sizes out of order."** Another size would have to shrink, or
+  take a count that it couldn't be offered. That only happens where the target bands go down as the
+  sizes go up.
+
+The count that fits better isn't always the proposed one, since a size may be left roomy or tight to
+stay in order. The row then says that too.
 
 ## What's proved, and what's tested
 
@@ -145,6 +149,9 @@ Proved of the sample, in each part:
   go down.
 - Otherwise it's kept exactly when all the sizes can still keep the three rules. If the bands never go
   down, it only has to be one of its size's candidates.
+- If it isn't kept, the reason that's found is the first that applies, and is true. Where another
+  count is said to fit better, some count is nearer the band. Where the order is blamed, no counts that
+  keep the three rules have yours.
 
 Proved of how the proposal fits:
 - If any count fits a size, the proposed one isn't too tight. It fits too, unless every count that
@@ -185,8 +192,10 @@ Proved of the words chosen for a row:
   found.
 - They have "Kept as the sample." exactly when the row is the sample's and its proposed count is the
   written one.
-- Any other row has "Left roomy" or "Left tight" exactly when some count is nearer the band than the
-  proposed one.
+- They have "Sample not kept" exactly when the row is the sample's and its proposed count isn't the
+  written one, and then give that reason with the written count.
+- Any row but a kept sample's has "Left roomy" or "Left tight" exactly when some count is nearer the
+  band than the proposed one.
 - The last note gives the proposed count's edge exactly when that isn't the usual one.
 
 Proved of saving: the command changes files only by saving its output, and saves to a path only after
@@ -200,8 +209,8 @@ Only tested:
   were written.
 - That the chart and the table show those findings and words in the right places, with the numbers
   listed, totaled and rounded properly. Both are compared with the findings on generated patterns.
-- The numbers in "No count fits", the note on a count that's changed though it fits, and the order of
-  a row's notes, apart from the edge's.
+- The numbers in "No count fits", the words for each reason that a sample isn't kept, the note on a
+  count that's changed though it fits, and the order of a row's notes, apart from the edge's.
 - The choice among counts that are equally near the bands: by uneven jumps, changed counts that have
   another edge, room between sizes, changes, distance from the middles, and then roominess. It's
   compared with a search of every run of counts that keeps the rules, on patterns of up to four sizes,

@@ -369,6 +369,29 @@ test "no text overlaps or leaves the page, whatever notes the rows have" (drawn:
   expect_legible(chart_of_part(drawn.part()))
 }
 
+test "the longest notes of a sample that isn't kept overlap nothing, and stay on the page" {
+  (stitches, reason) = each(
+    (999_998, "999998 breaks the repeat"),
+    (1_000_000, "another count fits better than 1000000"),
+    (100_000, "100000 would put the sizes out of order"),
+  )
+  fabric = pattern.Fabric { gauge: 100, repeat: 1000, edge: 999, other_edges: [1000] }
+  sample = pattern.GarmentSize { ..samples.sized(1000, 1, 2, stitches), name: "L" }
+  sizes: pattern.Sizes = [samples.sized(1000, 50, 50, stitches), sample]
+  image = chart_of_part(pattern.Part { kind: :chest, fabric, sizes, sample: 1 })
+
+  // A million stitches make the longest note. Their inches are too wide for the column of figures,
+  // with a note or without.
+  expect_legible(image.replace(">10000.00<", ">9999.99<"))
+  expect List.filled_by(4, line => words_at(image, baseline(image, "L") + 17.0 * F64(line + 1)))
+    == [
+      ["No count fits: nearest 100000 (1000.00) and 100999 (1009.99)."],
+      ["Sample not kept: {reason}."],
+      ["Left roomy, so as not to shrink."],
+      ["105000 has an edge of 1000."],
+    ]
+}
+
 test "the longest heading without other edges stays on one line" {
   fabric = pattern.Fabric { gauge: 0.001, repeat: 1000, edge: 1000 }
   part = pattern.Part { kind: :chest, fabric, sizes: [samples.sized(60, -49.999, -49.998)] }

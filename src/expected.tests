@@ -113,6 +113,11 @@ pub fn notes_of(review: Review, at: Int) -> List<Text> {
     edge => List.filled_by(600, repeats => (repeats + 1) * fabric.repeat + edge)
   )
   size = review.part.sizes[at]
+  is_lost_sample = review.part.sample == at and proposed.count != size.stitches
+  if is_lost_sample {
+    notes.push("Sample not kept: {reason_text(review.part, size, counts)}.")
+  }
+
   if review.part.sample == at and proposed.count == size.stitches {
     notes.push("Kept as the sample.")
   } else if counts.any(count => fit.miss(fabric, size, count).abs() < proposed.miss.abs()) {
@@ -125,15 +130,36 @@ pub fn notes_of(review: Review, at: Int) -> List<Text> {
     notes.push("Left {why}.")
   }
 
-  if not written.is_in_pattern { notes.push("{written.count} breaks the repeat.") }
+  if not is_lost_sample and not written.is_in_pattern {
+    notes.push("{written.count} breaks the repeat.")
+  }
+
   both_fit = written.miss == 0 and proposed.miss == 0
-  if written.is_in_pattern and both_fit and written.count != proposed.count {
+  if not is_lost_sample and written.is_in_pattern and both_fit and written.count != proposed.count {
     notes.push("{written.count} fits, but {proposed.count} suits the other sizes better.")
   }
 
   edge = repeats_and_edge(fabric, proposed.count).1
   if edge != fabric.edge { notes.push("{proposed.count} has an edge of {edge}.") }
   notes
+}
+
+// Why this size, the sample, wasn't kept. `counts` are all that keep the pattern.
+fn reason_text(part: Part, size: GarmentSize, counts: [Int]) -> Text {
+  mine = Int(size.stitches)
+  if not counts.has(mine) { return "{mine} breaks the repeat" }
+
+  my_miss = fit.miss(part.fabric, size, mine)
+  nearer = counts
+    .map(count => fit.miss(part.fabric, size, count))
+    .filter(miss => miss.abs() < my_miss.abs())
+  is_candidate = nearer.all(miss => miss.sign() == -my_miss.sign())
+  is_passed_over = not nearer.is_empty()
+    and repeats_and_edge(part.fabric, mine).1 != part.fabric.edge
+    and part.sizes.map(each => each.body + each.least_ease).is_sorted()
+    and part.sizes.map(each => each.body + each.most_ease).is_sorted()
+  if not is_candidate or is_passed_over { return "another count fits better than {mine}" }
+  "{mine} would put the sizes out of order"
 }
 
 // Takes off one repeat at a time, until an allowed edge is left.

@@ -209,11 +209,19 @@ test "a sample that can't be kept in one part is still kept in the others" with 
     // L's chest is loose though other counts fit, and its arm breaks the repeat.
     write_file("p.txt", raglan.utf8_lossy().replace("sample: M", "sample: L"))
     write_file("no-sample.txt", raglan.utf8_lossy().replace("sample: M", ""))
-    neck_row = "92   18.40  +0.80  fits\nXL"
-    without = run_command("no-sample.txt --text").stdout
-    expect without.count(neck_row) == 1
-    expect run_command("p.txt --text") == CommandResult {
-      stdout: without.replace(neck_row, "92   18.40  +0.80  fits  Kept as the sample.\nXL"),
+    var wanted = run_command("no-sample.txt --text").stdout
+    for (without, with_sample) in [
+      (
+        "43.20  +3.20  fits\nXL",
+        "43.20  +3.20  fits  Sample not kept: another count fits better than 232.\nXL",
+      ),
+      ("70 breaks the repeat.", "Sample not kept: 70 breaks the repeat."),
+      ("18.40  +0.80  fits\nXL", "18.40  +0.80  fits  Kept as the sample.\nXL"),
+    ] {
+      expect wanted.count(without) == 1
+      wanted = wanted.replace(without, with_sample)
     }
+
+    expect run_command("p.txt --text") == CommandResult { stdout: wanted }
   })
 }

@@ -380,6 +380,30 @@ fn can_keep(part: Part, windows: [Window], sample: Int) -> Bool {
     and not would_break_rule_8(part, sample)
 }
 
+pub type NotKept = breaks_repeat | fits_worse | out_of_order
+
+// The first reason that applies to a sample whose count `propose` has changed.
+pub fn why_not_kept(part: Part, sample: Int) -> NotKept {
+  proved require part.sample == sample
+  spec size = part.sizes[sample]
+  claim (result == :breaks_repeat) == not is_whole_repeats(part.fabric, size.stitches)
+  claim (result == :out_of_order) == (is_sample_a_candidate(part) and not is_barred_by_rule_8(part))
+
+  // What the designer is told is true.
+  claim if result == :fits_worse { fit.has_nearer(part.fabric, size, size.stitches) }
+  claim if result == :out_of_order
+      and propose(part) returns proposed
+      and not has_sample(part, proposed) {
+    every counts: List<Int> { not (keeps_rules(part, counts) and has_sample(part, counts)) }
+  }
+
+  knitted = part.sizes[sample]
+  if not fit.is_in_pattern(part.fabric, knitted.stitches) { return :breaks_repeat }
+  candidates = own_window(part.fabric, knitted)
+  is_candidate = candidates.least <= knitted.stitches <= candidates.most
+  if not is_candidate or would_break_rule_8(part, sample) { :fits_worse } else { :out_of_order }
+}
+
 // Without its other edge, this count would break the repeat and the size would get a nearer one.
 // So if it were kept, allowing that edge would have left the size farther from its band.
 fn would_break_rule_8(part: Part, sample: Int) -> Bool {

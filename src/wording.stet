@@ -1,6 +1,7 @@
 // The numbers and phrases that the chart and the text report share.
 import ./fit { Length, Nearest, Span }
 import ./pattern { Fabric, Part }
+import ./proposal { NotKept }
 import ./review { Graded, Grading, Review }
 
 type Hundredths = Decimal(2)
@@ -105,8 +106,10 @@ pub fn notes(review: Review, at: Int) -> List<Text> {
   require 0 <= at < review.part.sizes.size
   claim result.any(line => line.starts_with("No count fits")) == (review.nearest[at] is not none)
   spec stitches = review.part.sizes[at].stitches
-  claim result.has("{stitches} breaks the repeat.")
-    == not fit.is_whole_repeats(review.part.fabric, stitches)
+  spec is_broken = not fit.is_whole_repeats(review.part.fabric, stitches)
+  claim result.has("{stitches} breaks the repeat.") == (is_broken and review.part.sample != at)
+  claim result.has("Sample not kept: {stitches} breaks the repeat.")
+    == (is_broken and review.part.sample == at)
 
   // Rule 9 of NOTES.md, and its converse.
   spec offered = review.proposed.sizes[at]
@@ -116,6 +119,9 @@ pub fn notes(review: Review, at: Int) -> List<Text> {
   // Rule 10 of NOTES.md.
   spec is_changed_sample = review.part.sample == at and offered.count != stitches
   claim result.any(line => line.starts_with("Sample not kept")) == is_changed_sample
+  claim if is_changed_sample {
+    result.has(not_kept(proposal.why_not_kept(review.part, at), stitches))
+  }
 
   // Whenever some count is nearer the band than the proposed one, the row says why it wasn't used.
   spec could_be_nearer = fit.has_nearer(review.part.fabric, review.part.sizes[at], offered.count)
@@ -130,24 +136,40 @@ pub fn notes(review: Review, at: Int) -> List<Text> {
   fabric = review.part.fabric
   written = review.written.sizes[at]
   proposed = review.proposed.sizes[at]
+  is_sample = review.part.sample == at
+  is_changed = proposed.count != written.count
 
   var lines = List<Text>()
   if review.nearest[at] is some(counts) { lines.push(no_fit(fabric, counts)) }
-  if review.part.sample == at and proposed.count == written.count {
+  if is_sample and is_changed {
+    lines.push(not_kept(proposal.why_not_kept(review.part, at), written.count))
+  }
+
+  if is_sample and not is_changed {
     lines.push(kept_as_sample)
   } else if fit.can_be_nearer(fabric, review.part.sizes[at], proposed.count) {
     lines.push(if proposed.miss > 0 { left_roomy } else { left_tight })
   }
 
-  if not written.is_in_pattern {
-    lines.push("{written.count} breaks the repeat.")
-  } else if written.miss == 0 and proposed.miss == 0 and proposed.count != written.count {
-    lines.push("{written.count} fits, but {proposed.count} suits the other sizes better.")
+  if is_changed and not is_sample {
+    if not written.is_in_pattern {
+      lines.push("{written.count} breaks the repeat.")
+    } else if written.miss == 0 and proposed.miss == 0 {
+      lines.push("{written.count} fits, but {proposed.count} suits the other sizes better.")
+    }
   }
 
   edge = review.makeups[at].edge
   if edge != fabric.edge { lines.push("{proposed.count} has an edge of {edge}.") }
   lines
+}
+
+fn not_kept(reason: NotKept, count: Int) -> Text {
+  match reason {
+    :breaks_repeat => "Sample not kept: {count} breaks the repeat."
+    :fits_worse => "Sample not kept: another count fits better than {count}."
+    :out_of_order => "Sample not kept: {count} would put the sizes out of order."
+  }
 }
 
 fn no_fit(fabric: Fabric, nearest: Nearest) -> Text {

@@ -112,7 +112,41 @@ test "the sample says that it's kept, and a size that it holds back says why" {
   expect notes(held_down, 1)[1..] == ["Kept as the sample."]
 }
 
-test "a sample that can't be kept doesn't say that it was" {
-  expect notes(reviewed(cables, [sized(36, 1, 5, 201)], sample: 0), 0) == ["201 breaks the repeat."]
-  expect notes(reviewed(plain, [sized(30, 2, 4, 35)], sample: 0), 0).is_empty()
+test "a sample that isn't kept says why" {
+  expect notes(reviewed(cables, [sized(36, 1, 5, 201)], sample: 0), 0)
+    == ["Sample not kept: 201 breaks the repeat."]
+  expect notes(reviewed(plain, [sized(30, 2, 4, 35)], sample: 0), 0)
+    == ["Sample not kept: another count fits better than 35."]
+  expect notes(reviewed(plain, [sized(30, 2, 4, 34), sized(30, 2, 3, 33)], sample: 0), 0)
+    == ["Sample not kept: 34 would put the sizes out of order."]
+}
+
+// The second size is the sample. No count fits it, and its nearest are 50 and then 44.
+fn reason_after(
+  smaller_body: pattern.Body,
+  least_ease: pattern.Ease,
+  stitches: pattern.Count,
+) -> Text {
+  fabric = Fabric { ..lace, edge: 10, other_edges: [0, 4] }
+  sizes: Sizes = [sized(smaller_body, least_ease, 0), sized(12, 0, 0, stitches)]
+  notes(reviewed(fabric, sizes, sample: 1), 1)[1]
+}
+
+test reason_after {
+  10, 0, 44  => "Sample not kept: another count fits better than 44."
+  15, -5, 44 => "Kept as the sample."
+  15, 0, 44  => "Sample not kept: 44 would put the sizes out of order."
+  15, 0, 41  => "Sample not kept: 41 breaks the repeat."
+  15, 0, 40  => "Sample not kept: another count fits better than 40."
+  15, 0, 60  => "Kept as the sample."
+  15, 0, 64  => "Sample not kept: another count fits better than 64."
+}
+
+test "a sample that isn't kept says so before it says that it's left tight" {
+  held_down = reviewed(plain, [sized(10.9, 0, 0, 11), sized(10, 0, 0.5, 10)], sample: 0)
+  expect notes(held_down, 0) == [
+    "No count fits: nearest 10 (10.00) and 11 (11.00).",
+    "Sample not kept: 11 would put the sizes out of order.",
+    "Left tight, so as not to outgrow the next size.",
+  ]
 }
