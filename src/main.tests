@@ -225,3 +225,36 @@ test "a sample that can't be kept in one part is still kept in the others" with 
     expect run_command("p.txt --text") == CommandResult { stdout: wanted }
   })
 }
+
+const largest_first = """
+  gauge: 5
+  sizes: L M S
+  [chest]
+  repeat: 4
+  least ease: 2
+  most ease: 4
+  body: 40 36 32
+  stitches: 216 196 176
+  [arm]
+  repeat: 4
+  least ease: 1
+  most ease: 3
+  body: 13.5 12 11
+  stitches: 76 68 64
+  [neck]
+  repeat: 4
+  least ease: 2
+  most ease: 4
+  body: 16 15 14
+  stitches: 92 88 84
+  """
+
+test "sizes that are listed largest first are refused" with scenarios {
+  with_tool(() => {
+    write_file("p.txt", largest_first)
+    expect run_command("p.txt --text") == refusal(
+      1,
+      "p.txt:7: body: the chest for M is below the one before it, but sizes go smallest first",
+    )
+  })
+}
