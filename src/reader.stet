@@ -17,7 +17,18 @@ const part_keys: List<Text> = [
   "gauge", "repeat", "edge", "other edges", "least ease", "most ease", "body", "stitches",
 ]
 
+// Only the chest says which size is larger, so an arm or a neck may go down.
+spec fn is_smallest_first(part: Part) -> Bool {
+  if part.kind == :chest {
+    every at in 1..part.sizes.size { part.sizes[at - 1].body <= part.sizes[at].body }
+  }
+}
+
 pub fn read_pattern(text: Str) -> Pattern {
+  claim if succeeds {
+    every part in result.parts { is_smallest_first(part) }
+  }
+
   sections = read_sections(text.trim_prefix("\u{FEFF}"))
   top = sections[0]
   names = read_names(top.required("sizes"))
@@ -104,6 +115,8 @@ fn read_part(
   main_gauge: Gauge,
   sample: Int?,
 ) -> Part {
+  claim if succeeds { is_smallest_first(result) }
+
   fabric = read_fabric(section, main_gauge)
   bodies = section.required("body")
   least_eases = section.required("least ease")
