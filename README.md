@@ -77,6 +77,10 @@ and any `other edges`. A size's finished measurement is its count divided by the
 band runs from body + least ease to body + most ease. [NOTES.md](NOTES.md) says what makes a jump
 uneven, and how the proposal is chosen.
 
+Sizes go smallest first, so a chest `body` that's below the one before it is a mistake, and the message
+names the first such size. Equal chests are fine, and arms, necks and ease may go down. So a slip in
+one of those isn't caught, and nor is one that leaves the chests in order.
+
 ### Other edges
 
 With a wide repeat, some sizes may have no count that fits. The usual cure is a few plain stitches
@@ -132,8 +136,9 @@ stay in order. The row then says that too.
 
 ## What's proved, and what's tested
 
-The proofs start from the pattern as it was read, and don't rule out a crash. Ranges are checked as
-the file is read, and overflow and indexes at run time.
+It's proved that no pattern is read whose chest bodies go down. The other proofs start from the
+pattern as it was read, and none rules out a crash. Ranges are checked as the file is read, and
+overflow and indexes at run time.
 
 Every proposal is proved to keep three rules:
 1. Every count is a whole number of repeats, at least one, plus an allowed edge.
@@ -205,8 +210,8 @@ through another spelling, a symbolic link or a hard link, are only tested. Nothi
 program from changing the file between the check and the save.
 
 Only tested:
-- Reading the file, including which size is the sample, and that generated patterns read back as they
-  were written.
+- The rest of reading the file, including which size is the sample, and that generated patterns read
+  back as they were written.
 - That the chart and the table show those findings and words in the right places, with the numbers
   listed, totaled and rounded properly. Both are compared with the findings on generated patterns.
 - The numbers in "No count fits", the words for each reason that a sample isn't kept, the note on a

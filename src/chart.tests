@@ -116,12 +116,12 @@ test "values at the ends of their ranges stay inside the picture" {
     edge: {each("0", "1000")}
     least ease: -50 50
     most ease: -50 50
-    body: {each("0.001 1000", "1000 0.001")}
     stitches: {each("1 1000000", "1000000 1")}
     """
   gauge = each("0.001", "100")
-  image =
-    chart_of("gauge: {gauge}\nsizes: S L\n[chest]\n{section}\n[arm]\n{section}\n[neck]\n{section}")
+  chest = "{section}\nbody: 0.001 1000"
+  other = "{section}\nbody: {each("0.001 1000", "1000 0.001")}"
+  image = chart_of("gauge: {gauge}\nsizes: S L\n[chest]\n{chest}\n[arm]\n{other}\n[neck]\n{other}")
   width = number(image, "width")
   for line in image.lines() {
     for attribute in ["x", "cx", "x1", "x2", "d"] {

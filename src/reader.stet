@@ -130,6 +130,12 @@ fn read_part(
 
   var sizes = List<GarmentSize>()
   for at, name in names {
+    if kind == :chest and at > 0 and body[at] < body[at - 1] {
+      fail bodies.mistake(
+        "the chest for {name} is below the one before it, but sizes go smallest first"
+      )
+    }
+
     if most[at] < least[at] {
       fail most_eases.mistake("this is below the least ease for {name}")
     }

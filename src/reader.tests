@@ -124,6 +124,19 @@ test "a part can't have a sample of its own" {
   expect complaint("edge: 2", "sample: M").starts_with("8: sample: expected one of gauge, repeat")
 }
 
+test "the first chest that's below the one before it is named" {
+  (bodies, name) = each(("40 36 32", "M"), ("32 63 40", "L"), ("32 32 31.999", "L"))
+  expect complaint("32 36 40", bodies)
+    == "11: body: the chest for {name} is below the one before it, but sizes go smallest first"
+}
+
+test "chests may be equal, and arms, necks and ease may go down" {
+  expect complaint("32 36 40", "36 36 36") == "accepted"
+  expect complaint("10.25 11 12.5", "12.5 11 10.25") == "accepted"
+  expect complaint("14 15 16", "16 15 14") == "accepted"
+  expect complaint("ease: 2\nmost ease: 6", "ease: 12 6 0\nmost ease: 14 8 2") == "accepted"
+}
+
 test "all three parts are needed" {
   expect read_pattern(small_file.cut_text("[neck]").0) fails Mistake {
     line: none,
@@ -158,10 +171,14 @@ test "any pattern reads back as it was written, whichever part comes first" (
 ) {
   names = List.filled_by(rows.size, at => "{at}X")
   sample = pick.map(number => Int(number) % rows.size)
+  by_chest = rows.sorted_by(row => row[0].body)
   parts = PartKind.all.map(kind => Part {
     kind,
     fabric: fabrics[Int(kind)],
-    sizes: List.filled_by(rows.size, at => GarmentSize { ..rows[at][Int(kind)], name: names[at] }),
+    sizes: List.filled_by(rows.size, at => GarmentSize {
+      ..by_chest[at][Int(kind)],
+      name: names[at],
+    }),
     sample,
   })
 
