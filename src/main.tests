@@ -258,3 +258,68 @@ test "sizes that are listed largest first are refused" with scenarios {
     )
   })
 }
+
+const pasted = """
+  title: Pasted
+  gauge: 5\u{85}sizes: Petite Tall\u{C}[chest]
+  repeat: 4
+  # note\redge: 2
+  least ease: 2, 3
+  most ease: 4, 6
+  body: 32 32
+  stitches: 174,182
+  [arm]
+  repeat: 4
+  # note\u{B}edge: 2\r
+  least ease: 1
+  most ease: 3
+  body: 11.5 11
+  stitches: 66 66
+  [neck]
+  repeat: 4
+  # note\u{2028}edge: 2\u{2029}least ease: 2
+  most ease: 4
+  body: 14 15
+  stitches: 86 90
+  """
+
+const pasted_report: [u8] = embed "../test/expected/pasted.txt"
+
+test "a comment in pasted text doesn't swallow the next line" with scenarios {
+  with_tool(() => {
+    write_file("p.txt", pasted)
+    expect run_command("p.txt --text") == CommandResult { stdout: pasted_report.utf8_lossy() }
+  })
+}
+
+const pasted_typo = """
+  gauge: 5\r
+  sizes: XS S M L XL\r# pasted\u{2029}[chest]
+  repeat: 4
+  least ease: 2
+  most ease: 4
+  body: 28 32 63 40 44
+  stitches: 156 176 196 216 236
+  [arm]
+  repeat: 4
+  least ease: 1
+  most ease: 3
+  body: 10 11 12 13 14
+  stitches: 60 64 68 76 80
+  [neck]
+  repeat: 4
+  least ease: 2
+  most ease: 4
+  body: 13 14 15 16 17
+  stitches: 80 84 88 92 100
+  """
+
+test "a mistake in pasted text is reported on its line" with scenarios {
+  with_tool(() => {
+    write_file("p.txt", pasted_typo)
+    expect run_command("p.txt --text") == refusal(
+      1,
+      "p.txt:8: body: the chest for L is below the one before it, but sizes go smallest first",
+    )
+  })
+}
