@@ -23,18 +23,69 @@ test "a byte-order mark, CR LF, capitals, tabs and no-break spaces make no diffe
   expect read_pattern(untidy) == read_pattern(small_file)
 }
 
+const line_endings: List<Text> = [
+  "\n",
+  "\r\n",
+  "\r",
+  "\u{B}",
+  "\u{C}",
+  "\u{85}",
+  "\u{2028}",
+  "\u{2029}",
+]
+
+// The space keeps a CR and a blank line's LF from making one ending.
+fn with_endings(lines: [Str], picks: [u8]) -> Text {
+  var text = ""
+  for at, line in lines {
+    text.add("{line} {line_endings[Int(picks[at]) % line_endings.size]}")
+  }
+
+  text
+}
+
+test "any mix of line endings gives the same pattern, and the same line numbers" (
+  picks: [u8; 32],
+  place: u8,
+) {
+  var lines = small_file.lines()
+  expect read_pattern(with_endings(lines, picks)) == read_pattern(small_file)
+
+  at = Int(place) % lines.size
+  lines[at] = "[leg]"
+  expect mistake_in(with_endings(lines, picks)) == "{at + 1}: expected [chest], [arm] or [neck]"
+}
+
+test "two endings in a row make two lines, unless they're CR LF" {
+  endings = each(line_endings) + each(line_endings)
+  expect mistake_in("{endings}[leg]")
+    == "{if endings == "\r\n" { 2 } else { 3 }}: expected [chest], [arm] or [neck]"
+}
+
+test "no other character ends a line" {
+  var comment = "#"
+  for code in 0..=0x10FFFF {
+    letter = Char.of(u32(code)) else continue
+    if not line_endings.has("{letter}") { comment.push_char(letter) }
+  }
+
+  expect read_pattern("{comment}.\n{small_file}") == read_pattern(small_file)
+}
+
 test "the title may be left out" {
   expect read_pattern(small_file.replace("title: Test Pullover", "")).title == "Sweater"
 }
 
-// The message for the sample file after one change to it.
-fn complaint(before: Str, after: Str) -> Text {
-  _ = read_pattern(small_file.replace(before, after)) catch e {
+fn mistake_in(text: Str) -> Text {
+  _ = read_pattern(text) catch e {
     return if e.line is some(line) { "{line}: {e.message}" } else { e.message }
   }
 
   "accepted"
 }
+
+// The message for the sample file after one change to it.
+fn complaint(before: Str, after: Str) -> Text { mistake_in(small_file.replace(before, after)) }
 
 test complaint {
   "gauge: 5", ""                     => `the top of the file has no "gauge:" line`
