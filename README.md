@@ -81,6 +81,10 @@ Sizes go smallest first, so a chest `body` that's below the one before it is a m
 names the first such size. Equal chests are fine, and arms, necks and ease may go down. So a slip in
 one of those isn't caught, and nor is one that leaves the chests in order.
 
+A line ends with LF, CR LF, a lone CR, a vertical tab, a form feed, U+0085, U+2028 or U+2029, even in a
+comment or the title. Each counts once in a mistake's line number, so that may be higher than your
+editor's.
+
 ### Other edges
 
 With a wide repeat, some sizes may have no count that fits. The usual cure is a few plain stitches

@@ -45,9 +45,19 @@ pub fn read_pattern(text: Str) -> Pattern {
   Pattern { title: top.entries.get("title")?.value else "Sweater", parts }
 }
 
+// Pasted text may end its lines in other ways than LF and CR LF.
+fn lines_of(text: Str) -> List<Str> {
+  text.lines().flat_map(
+    line => unicode.split_where(
+      line,
+      c => c is '\r' | '\u{B}' | '\u{C}' | '\u{85}' | '\u{2028}' | '\u{2029}',
+    )
+  )
+}
+
 fn read_sections(text: Str) -> List<Section> {
   var sections: List<Section> = [Section { kind: none, line: none }]
-  for index, whole_line in text.lines() {
+  for index, whole_line in lines_of(text) {
     line = index + 1
     content = unicode.trim(whole_line)
     if content.is_empty() or content.starts_with("#") { continue }
