@@ -323,3 +323,36 @@ test "a mistake in pasted text is reported on its line" with scenarios {
     )
   })
 }
+
+const decimal_commas = """
+  gauge: 5
+  sizes: S M
+  [chest]
+  repeat: 4
+  least ease: 1,5
+  most ease: 2,5
+  body: 32 36
+  stitches: 168 188
+  [arm]
+  repeat: 4
+  least ease: 1
+  most ease: 3
+  body: 11 12
+  stitches: 64 68
+  [neck]
+  repeat: 4
+  least ease: 2
+  most ease: 4
+  body: 14 15
+  stitches: 84 88
+  """
+
+test "a decimal comma isn't taken for an ease for each of two sizes" with scenarios {
+  with_tool(() => {
+    write_file("p.txt", decimal_commas)
+    expect run_command("p.txt --text") == refusal(
+      1,
+      "p.txt:5: least ease: a comma between digits is unclear, so use a decimal point, or a space after the comma",
+    )
+  })
+}
