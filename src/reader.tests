@@ -239,3 +239,49 @@ test "any pattern reads back as it was written, whichever part comes first" (
   if sample is some(at) { top.add("sample: {names[at]}\n") }
   expect read_pattern(top + sections.join("")) == Pattern { title: "Any", parts }
 }
+
+// This many sizes, in which every list has this number for each of them.
+fn uniform_file(sizes: Int, number: Str) -> Text {
+  list = List.filled(sizes, "{number}").join(" ")
+  counts = List.filled_by(sizes, at => "{at + 1}").join(" ")
+  section = "repeat: 9\nother edges: 1 2\nleast ease: {list}\nmost ease: {list}\nbody: {list}\nstitches: {counts}"
+  "gauge: 5\nsizes: {counts}\n[chest]\n{section}\n[arm]\n{section}\n[neck]\n{section}"
+}
+
+type PositiveEase = Inches where 0 < it <= 50
+
+test "a comma in any list is a space, unless it's between digits in an ease for two sizes" (
+  number: PositiveEase,
+) {
+  for sizes in 2..=4 {
+    file = uniform_file(sizes, number.text().without_trailing_zeros())
+    for at, line in file.lines() {
+      (key, some(list)) = line.cut_text(": ") else continue
+      if not list.has(' ') { continue }
+      for comma in [",", ", ", " ,", ",(", ",,"] {
+        var lines = file.lines().map(each => "{each}")
+        lines[at] = "{key}: {list.replace(" ", comma)}"
+        if sizes == 2 and key.ends_with("ease") and comma == "," {
+          expect mistake_in(lines.join("\n")).starts_with("{at + 1}: {key}: a comma between digits")
+        } else {
+          expect read_pattern(lines.join("\n")) == read_pattern(file)
+        }
+      }
+    }
+  }
+}
+
+fn is_unclear_for_two(ease: Str) -> Bool {
+  file = uniform_file(2, "9").replace("least ease: 9 9", "least ease: {ease}")
+  mistake_in(file).contains("a comma between digits")
+}
+
+test is_unclear_for_two {
+  "-0,5"    => true
+  "(1,5)"   => true
+  "1,5 2,5" => true
+  "1, 2,5"  => true
+  "1,-2"    => false
+  ",1 2,"   => false
+  ","       => false
+}
