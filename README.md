@@ -81,6 +81,10 @@ Sizes go smallest first, so a chest `body` that's below the one before it is a m
 names the first such size. Equal chests are fine, and arms, necks and ease may go down. So a slip in
 one of those isn't caught, and nor is one that leaves the chests in order.
 
+Write decimals with a point. With exactly two sizes, a comma directly between two digits in either
+ease is a mistake, so write `1.5` or `1, 5`. In any other list, a decimal comma makes two numbers, and
+goes unnoticed if they make a valid list, as `least ease: 1,5 2` does for three sizes.
+
 A line ends with LF, CR LF, a lone CR, a vertical tab, a form feed, U+0085, U+2028 or U+2029, even in a
 comment or the title. Each counts once in a mistake's line number, so that may be higher than your
 editor's.

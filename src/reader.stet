@@ -134,8 +134,8 @@ fn read_part(
   counts = section.required("stitches")
 
   body = bodies.for_each_size(names).map(word => bodies.body(word))
-  least = least_eases.for_each_or_all(names).map(word => least_eases.ease(word))
-  most = most_eases.for_each_or_all(names).map(word => most_eases.ease(word))
+  least = least_eases.eases(names)
+  most = most_eases.eases(names)
   stitches = counts.for_each_size(names).map(word => counts.count(word))
 
   var sizes = List<GarmentSize>()
@@ -210,6 +210,23 @@ fn Entry.for_each_size(self, names: [Text]) -> List<Text> {
 
 fn Entry.for_each_or_all(self, names: [Text]) -> List<Text> {
   if @words() is [only] { List.filled(names.size, only) } else { @for_each_size(names) }
+}
+
+// With two sizes, "1,5" could be one ease for both, or one for each.
+fn Entry.eases(self, names: [Text]) -> List<Ease> {
+  if names.size == 2 and has_comma_between_digits(@value) {
+    fail @mistake(
+      "a comma between digits is unclear, so use a decimal point, or a space after the comma"
+    )
+  }
+
+  @for_each_or_all(names).map(word => @ease(word))
+}
+
+fn has_comma_between_digits(text: Str) -> Bool {
+  any at in 1..text.size - 1 {
+    text[at] == ',' and text[at - 1].is_digit() and text[at + 1].is_digit()
+  }
 }
 
 fn Entry.body(self, word: Str) -> Body {
