@@ -70,6 +70,10 @@ one of its `other edges`.
   30 33 36 38 40, least ease 0 0 0 2.5 4, most ease 2 3.5 2 3 11, and stitches 124 136 144 164 185.
   Changing 185 to 184 would leave nothing wrong, but the proposal changes four counts and leaves a
   half-inch gap.
+- **Even jumps outrank covered bodies,** so the proposal may uncover some to even out a jump. Mending a
+  broken repeat may add an uneven jump or a gap, and the chart doesn't suggest other edges.
+- **Where the bands go down, allowing an edge may leave a size roomy** that fitted without it.
+- **A gap is printed by its ends,** which may themselves be covered.
 - **An uneven jump** is one that shrinks, or that differs from the jump between the middles of the
   two target bands by more than a third of that jump and by more than half an inch.
 - **An uncovered body size** is a measurement between the smallest and the largest body in the file,

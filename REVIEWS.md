@@ -1,5 +1,7 @@
 # Reviews
 
+The owner has since decided every case below. NOTES.md and README.md say what holds today.
+
 ## 2027-01-07, at 0672bb1: no bug found
 
 ### What was tried
