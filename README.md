@@ -129,7 +129,8 @@ In the chest, the arm and the neck, that size keeps the count that you wrote, an
 graded around it. Its row says "Kept as the sample.", and its fit and jumps are judged like any other's.
 
 Rules 1, 2, 3 and 8 of [NOTES.md](NOTES.md) come first, though. Where one of them rules out your count,
-that part is graded as if there were no sample, and the row gives the first of these that applies:
+that part is graded as if there were no sample, while the other parts still keep theirs. The row gives
+the first of these that applies:
 - **"Sample not kept: 70 breaks the repeat."** Listing its edge under `other edges` may cure that.
 - **"Sample not kept: another count fits better than 201."** Your count misses a band that another
   fits, or isn't the nearest on its side of a band that none fits. Widening that size's ease may cure

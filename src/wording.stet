@@ -111,12 +111,11 @@ pub fn notes(review: Review, at: Int) -> List<Text> {
   claim result.has("Sample not kept: {stitches} breaks the repeat.")
     == (is_broken and review.part.sample == at)
 
-  // Rule 9 of NOTES.md, and its converse.
+  // Rule 9 of NOTES.md.
   spec offered = review.proposed.sizes[at]
   spec is_kept = review.part.sample == at and offered.count == stitches
   claim result.has(kept_as_sample) == is_kept
 
-  // Rule 10 of NOTES.md.
   spec is_changed_sample = review.part.sample == at and offered.count != stitches
   claim result.any(line => line.starts_with("Sample not kept")) == is_changed_sample
   claim if is_changed_sample {
