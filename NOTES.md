@@ -51,7 +51,7 @@ the middles of the two target bands by more than a third of that jump and by mor
   jump, and mending a broken repeat may add an uneven jump or a gap.
 - The room between two neighbors counts even if a more distant size serves those bodies, as it can
   where ease varies by size. So once one count needs correcting, the proposal may change more counts,
-  or leave a wider gap, than it had to.
+  or leave a wider gap, than it had to, as it does for the arm of test/patterns/third-size-serves.txt.
 
 ### What's shown
 - A row has whichever of these notes apply, in this order:

@@ -161,17 +161,34 @@ test "a file that can't be read or written is reported" with scenarios {
   })
 }
 
-// Patterns with other edges or a sample. Each has its report under the same name.
+// Each pattern has its report under the same name.
 const patterns = embed "../test/patterns/"
 const reports = embed "../test/expected/"
 
-test "patterns with other edges or a sample give the owner's reports" with scenarios {
+test "each pattern gives the owner's report" with scenarios {
   with_tool(() => {
     for (name, contents) in patterns {
       (_, wanted) = reports.first_where(pair => pair.0 == name) else panic("it has a report")
       write_file("p.txt", contents)
       expect run_command("p.txt --text") == CommandResult { stdout: wanted.utf8_lossy() }
     }
+  })
+}
+
+const order_and_ties: Str = embed "../test/patterns/order-and-ties.txt"
+
+test "a missing part, a band that's upside down and a wrong file are refused" with scenarios {
+  with_tool(() => {
+    write_file("p.txt", order_and_ties)
+    expect run_command("p.txt --out ./p.txt") == refusal(2, "--out names the pattern file itself")
+    expect run_command("absent.txt --text") == refusal(2, `"absent.txt": no such file or folder`)
+
+    write_file("p.txt", order_and_ties.cut_text("[neck]").0)
+    expect run_command("p.txt --text") == refusal(1, "p.txt: there's no [neck] section")
+
+    write_file("p.txt", order_and_ties.replace("most ease: 3.25 2.5", "most ease: 3.25 -0.75"))
+    expect run_command("p.txt --text")
+      == refusal(1, "p.txt:14: most ease: this is below the least ease for M")
   })
 }
 
