@@ -37,6 +37,12 @@ pub fn is_in_pattern(fabric: Fabric, count: Int) -> Bool {
   makeup_of(fabric, count) is not none
 }
 
+pub fn has_usual_edge(fabric: Fabric, count: Int) -> Bool {
+  claim if is_whole_repeats(fabric, count) { result == has_edge(fabric, count, fabric.edge) }
+
+  (count - fabric.edge) % fabric.repeat == 0
+}
+
 // The least count of whole repeats that has at least this many stitches.
 pub fn round_up(fabric: Fabric, stitches: Int) -> Int {
   claim is_whole_repeats(fabric, result) and result >= stitches
