@@ -19,7 +19,7 @@ pub fn propose(part: Part) -> List<Int> {
 
   claim if bands_never_fall(part)
       and is_sample_a_candidate(part)
-      and not is_barred_by_rule_8(part) {
+      and not is_sample_barred_by_its_edge(part) {
     has_sample(part, result)
   }
 
@@ -32,7 +32,7 @@ pub fn propose(part: Part) -> List<Int> {
   }
 
   claim if bands_never_fall(part) { is_nearest_for_each_size(part, result) } by {
-    // Rule 8 rests on this.
+    // `more_edges_never_fit_worse` rests on this.
     rising_bands_get_nearest_counts(part, result)
   }
 

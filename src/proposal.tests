@@ -242,14 +242,14 @@ fn model_proposal(sizes: [ModelSize], fabric: Fabric, sample: Int? = none) -> Li
   with_sample = runs.filter(run => sample is some(at) and run[at] == sizes[at].stitches)
   if not with_sample.is_empty() {
     best = model_best(sizes, fabric, with_sample)
-    if model_keeps_rule_8(sizes, fabric, sample, best) { return best }
+    if model_edge_fits_no_worse(sizes, fabric, sample, best) { return best }
   }
 
   model_best(sizes, fabric, runs)
 }
 
 // Only the sample's own edge is taken away, since trying every edge at every depth is too slow.
-fn model_keeps_rule_8(sizes: [ModelSize], fabric: Fabric, sample: Int?, run: [Int]) -> Bool {
+fn model_edge_fits_no_worse(sizes: [ModelSize], fabric: Fabric, sample: Int?, run: [Int]) -> Bool {
   if not (sizes.map(size => size.low).is_sorted() and sizes.map(size => size.high).is_sorted()) {
     return true
   }

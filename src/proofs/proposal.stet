@@ -63,7 +63,7 @@ proof fn windows_decide_sample(part: Part, windows: [Window], sample: Int) {
 
   spec kept = Int(part.sizes[sample].stitches)
   claim must_keep_sample(part)
-    == (has_room_for(part.fabric, windows, sample, kept) and not is_barred_by_rule_8(part))
+    == (has_room_for(part.fabric, windows, sample, kept) and not is_sample_barred_by_its_edge(part))
 
   if has_room_for(part.fabric, windows, sample, kept) {
     spec run = range_list(0, windows.size)
@@ -346,7 +346,7 @@ proof fn rising_bands_allow_candidates(part: Part, at: Int, count: Int) {
 
 proof fn kept_sample_is_a_candidate(part: Part, sample: Int) {
   require bands_never_fall(part), must_keep_sample(part), part.sample == sample
-  claim is_sample_a_candidate(part) and not is_barred_by_rule_8(part)
+  claim is_sample_a_candidate(part) and not is_sample_barred_by_its_edge(part)
 
   rising_bands_allow_candidates(part, sample, part.sizes[sample].stitches)
 }
@@ -356,7 +356,7 @@ proof fn rising_bands_leave_room(part: Part, windows: [Window]) {
   require are_windows_of(part, windows)
   claim if bands_never_fall(part)
       and is_sample_a_candidate(part)
-      and not is_barred_by_rule_8(part) {
+      and not is_sample_barred_by_its_edge(part) {
     must_keep_sample(part)
   }
 
@@ -382,7 +382,7 @@ proof fn sample_never_blocks_fewer_edges(part: Part, wider: Part, counts: [Int])
   }
 
   require keeps_rules(part, counts)
-  require if is_sample_a_candidate(part) and not is_barred_by_rule_8(part) {
+  require if is_sample_a_candidate(part) and not is_sample_barred_by_its_edge(part) {
     has_sample(part, counts)
   }
 

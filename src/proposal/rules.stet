@@ -61,8 +61,9 @@ spec fn bands_never_fall(part: Part) -> Bool {
   }
 }
 
-// The sample's count has another edge, and could only be kept by breaking rule 8.
-spec fn is_barred_by_rule_8(part: Part) -> Bool {
+// The sample's count has another edge, and some count is nearer its band. If it were kept, allowing
+// that edge would have made the fit worse, which mustn't happen while the bands never fall.
+spec fn is_sample_barred_by_its_edge(part: Part) -> Bool {
   at = part.sample else return false
   size = part.sizes[at]
   bands_never_fall(part)
@@ -72,7 +73,7 @@ spec fn is_barred_by_rule_8(part: Part) -> Bool {
 
 spec fn must_keep_sample(part: Part) -> Bool {
   opaque
-  not is_barred_by_rule_8(part)
+  not is_sample_barred_by_its_edge(part)
     and any counts: List<Int> { keeps_rules(part, counts) and has_sample(part, counts) }
 }
 

@@ -30,7 +30,7 @@ fn can_keep(part: Part, windows: [Window], sample: Int) -> Bool {
   fit.is_in_pattern(part.fabric, count)
     and windows[sample].least <= count
     and windows[sample..].all(window => count <= window.most)
-    and not would_break_rule_8(part, sample)
+    and not would_edge_worsen_fit(part, sample)
 }
 
 pub type NotKept = breaks_repeat | fits_worse | out_of_order
@@ -40,7 +40,8 @@ pub fn why_not_kept(part: Part, sample: Int) -> NotKept {
   proved require part.sample == sample
   spec size = part.sizes[sample]
   claim (result == :breaks_repeat) == not is_whole_repeats(part.fabric, size.stitches)
-  claim (result == :out_of_order) == (is_sample_a_candidate(part) and not is_barred_by_rule_8(part))
+  claim (result == :out_of_order)
+    == (is_sample_a_candidate(part) and not is_sample_barred_by_its_edge(part))
 
   // What the designer is told is true.
   claim if result == :fits_worse { fit.has_nearer(part.fabric, size, size.stitches) }
@@ -54,15 +55,15 @@ pub fn why_not_kept(part: Part, sample: Int) -> NotKept {
   if not fit.is_in_pattern(part.fabric, knitted.stitches) { return :breaks_repeat }
   candidates = own_window(part.fabric, knitted)
   is_candidate = candidates.least <= knitted.stitches <= candidates.most
-  if not is_candidate or would_break_rule_8(part, sample) { :fits_worse } else { :out_of_order }
+  if not is_candidate or would_edge_worsen_fit(part, sample) { :fits_worse } else { :out_of_order }
 }
 
 // Without its other edge, this count would break the repeat and the size would get a nearer one.
 // So if it were kept, allowing that edge would have left the size farther from its band.
-fn would_break_rule_8(part: Part, sample: Int) -> Bool {
+fn would_edge_worsen_fit(part: Part, sample: Int) -> Bool {
   proved require part.sample == sample
   claim if is_whole_repeats(part.fabric, part.sizes[sample].stitches) {
-    result == is_barred_by_rule_8(part)
+    result == is_sample_barred_by_its_edge(part)
   }
 
   knitted = part.sizes[sample]
