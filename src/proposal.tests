@@ -2,7 +2,7 @@ import ./pattern { Sizes }
 import ./samples { cables, lace, plain, sized }
 
 fn proposed(fabric: Fabric, sizes: Sizes, sample: Int? = none) -> List<Int> {
-  propose(Part { kind: :chest, fabric, sizes, sample })
+  propose(Part { kind: :chest, fabric, sizes, sample }).counts
 }
 
 test "counts with nothing wrong are kept" {

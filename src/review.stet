@@ -3,7 +3,7 @@ import ./coverage
 import ./fit { Length, Makeup, Nearest, Span, distance, is_loose, is_tight, is_whole_repeats }
 import ./jumps { Jump }
 import ./pattern { Part }
-import ./proposal
+import ./proposal { NotKept, Proposal }
 
 // How one count works out for its size. The smallest size has no jump.
 pub data Graded { count: Int, miss: Length, is_in_pattern: Bool, jump: Jump? }
@@ -12,13 +12,14 @@ pub data Graded { count: Int, miss: Length, is_in_pattern: Bool, jump: Jump? }
 pub data Grading { sizes: List<Graded>, gaps: List<Span> }
 
 // A size has an entry in `nearest` that isn't none if no count fits it. `makeups` says how to
-// knit each proposed count.
+// knit each proposed count, and `not_kept` why the sample's count was changed, if it was.
 pub type Review {
   pub readonly part: Part,
   pub readonly written: Grading,
   pub readonly proposed: Grading,
   pub readonly nearest: List<Nearest?>,
   pub readonly makeups: List<Makeup>,
+  pub readonly not_kept: NotKept?,
 }
   claim @written.describes(@part) and @proposed.describes(@part)
   claim every at, size in @part.sizes { @written.sizes[at].count == size.stitches }
@@ -30,6 +31,10 @@ pub type Review {
   claim @makeups.size == @part.sizes.size
   claim every at, makeup in @makeups { makeup.makes(@part.fabric, @proposed.sizes[at].count) }
   claim every at in 1..@makeups.size { @makeups[at - 1].repeats <= @makeups[at].repeats }
+
+  claim (@not_kept is not none)
+    == (@part.sample is some(at) and @proposed.sizes[at].count != @part.sizes[at].stitches)
+  claim if @not_kept is some(reason) { reason.describes(@part) }
 
 // Each row's verdicts are those of its own size and count, and its jump is from the row before.
 spec fn Grading.describes(self, part: Part) -> Bool {
@@ -55,11 +60,11 @@ spec fn Grading.describes(self, part: Part) -> Bool {
 
 pub fn Review.new(part: Part) -> Review {
   claim result.part == part
-  claim result.proposed.sizes.map(size => size.count) == proposal.propose(part)
+  claim result.proposed.sizes.map(size => size.count) == proposal.propose(part).counts
   claim result.written.gaps == coverage.uncovered(part, part.written_counts())
-  claim result.proposed.gaps == coverage.uncovered(part, proposal.propose(part))
+  claim result.proposed.gaps == coverage.uncovered(part, proposal.propose(part).counts)
 
-  counts = proposal.propose(part)
+  Proposal { counts, not_kept } = proposal.propose(part)
   Review {
     part,
     written: grade(part, part.written_counts()),
@@ -68,6 +73,7 @@ pub fn Review.new(part: Part) -> Review {
     makeups: counts.map(
       count => fit.makeup_of(part.fabric, count) else panic("a proposed count keeps the pattern")
     ),
+    not_kept,
   }
 }
 

@@ -119,7 +119,7 @@ pub fn notes(review: Review, at: Int) -> List<Text> {
   spec is_changed_sample = review.part.sample == at and offered.count != stitches
   claim result.any(line => line.starts_with("Sample not kept")) == is_changed_sample
   claim if is_changed_sample {
-    result.has(not_kept(proposal.why_not_kept(review.part, at), stitches))
+    review.not_kept is some(reason) and result.has(not_kept(reason, stitches))
   }
 
   // Whenever some count is nearer the band than the proposed one, the row says why it wasn't used.
@@ -140,9 +140,7 @@ pub fn notes(review: Review, at: Int) -> List<Text> {
 
   var lines = List<Text>()
   if review.nearest[at] is some(counts) { lines.push(no_fit(fabric, counts)) }
-  if is_sample and is_changed {
-    lines.push(not_kept(proposal.why_not_kept(review.part, at), written.count))
-  }
+  if is_sample and review.not_kept is some(reason) { lines.push(not_kept(reason, written.count)) }
 
   if is_sample and not is_changed {
     lines.push(kept_as_sample)

@@ -91,6 +91,19 @@ spec fn is_sample_a_candidate(part: Part) -> Bool {
     and not is_above_candidates(part.fabric, size, size.stitches)
 }
 
+// This is the first reason that applies to the sample, and what it tells the designer is true.
+pub spec fn NotKept.describes(self, part: Part) -> Bool {
+  at = part.sample else return false
+  size = part.sizes[at]
+  (self == :breaks_repeat) == not is_whole_repeats(part.fabric, size.stitches)
+    and (self == :out_of_order)
+      == (is_sample_a_candidate(part) and not is_sample_barred_by_its_edge(part))
+    and (if self == :fits_worse { fit.has_nearer(part.fabric, size, size.stitches) })
+    and if self == :out_of_order {
+      every counts: List<Int> { not (keeps_rules(part, counts) and has_sample(part, counts)) }
+    }
+}
+
 // How near the bands the counts have to be.
 
 // How far the smallest `sizes` sizes are outside their bands, in all.

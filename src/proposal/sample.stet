@@ -1,61 +1,29 @@
-// Whether the sample keeps its count. Keeping it only narrows the windows, so that can't break the
-// rules that they keep.
+// Whether the sample keeps its count, and why not. Keeping it only narrows the windows, so that
+// can't break the rules that they keep.
 part of proposal
-
-// Leaves the sample only its written count, and the larger sizes none below that. If it can't be
-// kept, the windows stay as they are.
-fn around_sample(part: Part, windows: [Window]) -> List<Window> {
-  proved require are_windows_of(part, windows)
-  claim are_search_windows_of(part, result)
-
-  sample = part.sample else return windows
-  if not can_keep(part, windows, sample) { return windows }
-
-  kept = Int(part.sizes[sample].stitches)
-  List.filled_by(windows.size, at => {
-    window = windows[at]
-    Window {
-      least: if at >= sample { max(window.least, kept) } else { window.least },
-      most: if at == sample { kept } else { window.most },
-    }
-  })
-}
-
-// The smaller sizes need no test, since their windows start no higher than the sample's.
-fn can_keep(part: Part, windows: [Window], sample: Int) -> Bool {
-  proved require are_windows_of(part, windows) and part.sample == sample
-  claim result == must_keep_sample(part) by { windows_decide_sample(part, windows, sample) }
-
-  count = Int(part.sizes[sample].stitches)
-  fit.is_in_pattern(part.fabric, count)
-    and windows[sample].least <= count
-    and windows[sample..].all(window => count <= window.most)
-    and not would_edge_worsen_fit(part, sample)
-}
 
 pub type NotKept = breaks_repeat | fits_worse | out_of_order
 
-// The first reason that applies to a sample whose count `propose` has changed.
-pub fn why_not_kept(part: Part, sample: Int) -> NotKept {
-  proved require part.sample == sample
-  spec size = part.sizes[sample]
-  claim (result == :breaks_repeat) == not is_whole_repeats(part.fabric, size.stitches)
-  claim (result == :out_of_order)
-    == (is_sample_a_candidate(part) and not is_sample_barred_by_its_edge(part))
+// Returns the first reason that applies, or none if the sample is kept or the part has no sample.
+fn why_not_kept(part: Part, windows: [Window]) -> NotKept? {
+  proved require are_windows_of(part, windows)
+  claim (result is none) == (part.sample is none or must_keep_sample(part))
+  claim if result is some(reason) { reason.describes(part) }
 
-  // What the designer is told is true.
-  claim if result == :fits_worse { fit.has_nearer(part.fabric, size, size.stitches) }
-  claim if result == :out_of_order
-      and propose(part) returns proposed
-      and not has_sample(part, proposed) {
-    every counts: List<Int> { not (keeps_rules(part, counts) and has_sample(part, counts)) }
-  }
-
+  sample = part.sample else return none
+  proof windows_decide_sample(part, windows, sample)
   knitted = part.sizes[sample]
-  if not fit.is_in_pattern(part.fabric, knitted.stitches) { return :breaks_repeat }
+  count = Int(knitted.stitches)
+  if not fit.is_in_pattern(part.fabric, count) { return :breaks_repeat }
+  if would_edge_worsen_fit(part, sample) { return :fits_worse }
+
+  // The smaller sizes need no test, since their windows start no higher than the sample's.
+  has_room =
+    windows[sample].least <= count and windows[sample..].all(window => count <= window.most)
+  if has_room { return none }
+
   candidates = own_window(part.fabric, knitted)
-  is_candidate = candidates.least <= knitted.stitches <= candidates.most
-  if not is_candidate or would_edge_worsen_fit(part, sample) { :fits_worse } else { :out_of_order }
+  if candidates.least <= count <= candidates.most { :out_of_order } else { :fits_worse }
 }
 
 // Without its other edge, this count would break the repeat and the size would get a nearer one.
@@ -71,4 +39,20 @@ fn would_edge_worsen_fit(part: Part, sample: Int) -> Bool {
     and fit.can_be_nearer(part.fabric, knitted, knitted.stitches)
     and part.sizes.map(size => size.body + size.least_ease).is_sorted()
     and part.sizes.map(size => size.body + size.most_ease).is_sorted()
+}
+
+// Leaves a sample that's kept only its written count, and the larger sizes none below that.
+fn around_sample(part: Part, windows: [Window]) -> List<Window> {
+  proved require are_windows_of(part, windows) and (part.sample is none or must_keep_sample(part))
+  claim are_search_windows_of(part, result)
+
+  sample = part.sample else return windows
+  kept = Int(part.sizes[sample].stitches)
+  List.filled_by(windows.size, at => {
+    window = windows[at]
+    Window {
+      least: if at >= sample { max(window.least, kept) } else { window.least },
+      most: if at == sample { kept } else { window.most },
+    }
+  })
 }
