@@ -2,7 +2,7 @@
 import ./coverage
 import ./figures { Figures }
 import ./fit { Length, Nearest }
-import ./review { Grading, Review }
+import ./review { Grading, Note, Review }
 import ./scale { Scale }
 import ./svg { Canvas }
 import ./wording
@@ -29,9 +29,10 @@ pub fn draw(edit canvas: Canvas, review: Review, layout: Layout, top: F64) -> F6
   }
 
   first_row = top + 50.0 + note_height * F64(setup.size - 1)
+  notes = List.filled_by(review.part.sizes.size, at => review.notes(at))
   var edges: List<F64> = [first_row]
-  for at in 0..review.part.sizes.size {
-    edges.push(edges[at] + row_height + note_height * F64(wording.notes(review, at).size))
+  for at, row_notes in notes {
+    edges.push(edges[at] + row_height + note_height * F64(row_notes.size))
   }
 
   panel.draw_grid(edit canvas, edges)
@@ -41,15 +42,7 @@ pub fn draw(edit canvas: Canvas, review: Review, layout: Layout, top: F64) -> F6
     y = edges[at] + row_height / 2.0
     panel.draw_row(edit canvas, at, y)
     numbers.draw_row(edit canvas, at, y)
-    for line, note in wording.notes(review, at) {
-      class = if line == 0 and review.nearest[at] is not none {
-        "small strong bad"
-      } else {
-        "small quiet"
-      }
-
-      canvas.text(class, numbers.written_left() + 16.0, y + note_height * F64(line + 1), note)
-    }
+    panel.draw_notes(edit canvas, notes[at], numbers.written_left() + 16.0, y)
   }
 
   bottom = edges[edges.size - 1]
@@ -122,6 +115,14 @@ fn Panel.draw_row(self, edit canvas: Canvas, at: Int, y: F64) {
   canvas.dot("body", body_x, y)
   canvas.dot(if written.miss == 0 { "good" } else { "bad" }, written_x, y)
   canvas.diamond("proposed", @x(fit.finished(@review.proposed.sizes[at].count)), y)
+}
+
+// Each note has a line of its own, below the row's middle at `y`.
+fn Panel.draw_notes(self, edit canvas: Canvas, notes: [Note], x: F64, y: F64) {
+  for line, note in notes {
+    class = if note is :no_count_fits(_) { "small strong bad" } else { "small quiet" }
+    canvas.text(class, x, y + note_height * F64(line + 1), wording.note(@review.part.fabric, note))
+  }
 }
 
 // The labels go on the line that the row's note has made room for, and point away from each other.

@@ -2,7 +2,7 @@
 import ./fit { Length, Nearest, Span }
 import ./pattern { Fabric, Part }
 import ./proposal { NotKept }
-import ./review { Graded, Grading, Review }
+import ./review { Graded, Grading, Note, Review }
 
 type Hundredths = Decimal(2)
 
@@ -101,7 +101,7 @@ const kept_as_sample = "Kept as the sample."
 const left_roomy = "Left roomy, so as not to shrink."
 const left_tight = "Left tight, so as not to outgrow the next size."
 
-// What the numbers in a size's row don't say by themselves.
+// The words for each of a row's notes.
 pub fn notes(review: Review, at: Int) -> List<Text> {
   require 0 <= at < review.part.sizes.size
   claim result.any(line => line.starts_with("No count fits")) == (review.nearest[at] is not none)
@@ -132,33 +132,65 @@ pub fn notes(review: Review, at: Int) -> List<Text> {
   claim (result.last() == "{offered.count} has an edge of {its_edge}.")
     == (its_edge != review.part.fabric.edge)
 
-  fabric = review.part.fabric
-  written = review.written.sizes[at]
-  proposed = review.proposed.sizes[at]
-  is_sample = review.part.sample == at
-  is_changed = proposed.count != written.count
-
-  var lines = List<Text>()
-  if review.nearest[at] is some(counts) { lines.push(no_fit(fabric, counts)) }
-  if is_sample and review.not_kept is some(reason) { lines.push(not_kept(reason, written.count)) }
-
-  if is_sample and not is_changed {
-    lines.push(kept_as_sample)
-  } else if fit.can_be_nearer(fabric, review.part.sizes[at], proposed.count) {
-    lines.push(if proposed.miss > 0 { left_roomy } else { left_tight })
+  found = review.notes(at)
+  prove found.has(:sample_kept) == is_kept
+  prove found.has(:breaks_repeat(stitches)) == (is_broken and review.part.sample != at)
+  prove if is_changed_sample {
+    review.not_kept is some(reason) and found.has(:sample_not_kept(stitches, reason))
   }
 
-  if is_changed and not is_sample {
-    if not written.is_in_pattern {
-      lines.push("{written.count} breaks the repeat.")
-    } else if written.miss == 0 and proposed.miss == 0 {
-      lines.push("{written.count} fits, but {proposed.count} suits the other sizes better.")
+  prove found.has(:left_roomy) == (could_be_nearer and not is_kept and offered.miss > 0)
+  prove found.has(:left_tight) == (could_be_nearer and not is_kept and offered.miss < 0)
+  prove every each in found { found.has(each) and each.applies(review, at) }
+  prove every each in found {
+    if each is :sample_not_kept(_, _) { is_changed_sample }
+  }
+
+  prove every each in found {
+    if each is :sample_not_kept(_, :breaks_repeat) { is_broken }
+  }
+
+  prove every each in found {
+    if each is :other_edge(_, _) { its_edge != review.part.fabric.edge }
+  }
+
+  found.map(each => note(review.part.fabric, each))
+}
+
+pub fn note(fabric: Fabric, found: Note) -> Text {
+  claim result.starts_with("No count fits") == (found is :no_count_fits(_))
+  claim result.starts_with("Sample not kept") == (found is :sample_not_kept(_, _))
+  claim (result == kept_as_sample) == (found is :sample_kept)
+  claim (result == left_roomy) == (found is :left_roomy)
+  claim (result == left_tight) == (found is :left_tight)
+  claim if found is :breaks_repeat(count) { result == "{count} breaks the repeat." }
+  claim if found is :sample_not_kept(count, reason) { result == not_kept(reason, count) }
+  claim if found is :other_edge(count, edge) { result == "{count} has an edge of {edge}." }
+  claim every count: pattern.Count {
+    if result == "{count} breaks the repeat." { found is :breaks_repeat(_) }
+  }
+
+  claim every count: pattern.Count {
+    if result == "Sample not kept: {count} breaks the repeat." {
+      found is :sample_not_kept(_, :breaks_repeat)
     }
   }
 
-  edge = review.makeups[at].edge
-  if edge != fabric.edge { lines.push("{proposed.count} has an edge of {edge}.") }
-  lines
+  claim every count: Int, edge: pattern.Edge {
+    if result == "{count} has an edge of {edge}." { found is :other_edge(_, _) }
+  }
+
+  match found {
+    :no_count_fits(nearest) => no_fit(fabric, nearest)
+    :sample_kept => kept_as_sample
+    :sample_not_kept(written, reason) => not_kept(reason, written)
+    :left_roomy => left_roomy
+    :left_tight => left_tight
+    :breaks_repeat(written) => "{written} breaks the repeat."
+    :changed_though_it_fits(written, proposed) =>
+      "{written} fits, but {proposed} suits the other sizes better."
+    :other_edge(proposed, edge) => "{proposed} has an edge of {edge}."
+  }
 }
 
 fn not_kept(reason: NotKept, count: Int) -> Text {
