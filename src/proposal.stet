@@ -16,9 +16,7 @@ pub data Proposal { counts: List<Int>, not_kept: NotKept? }
 
 pub fn propose(part: Part) -> Proposal {
   claim keeps_rules(part, result.counts)
-  claim has_sample(part, result.counts) == must_keep_sample(part) by {
-    if bands_never_fall(part) { rising_bands_get_nearest_counts(part, result.counts) }
-  }
+  claim has_sample(part, result.counts) == must_keep_sample(part)
 
   claim if bands_never_fall(part)
       and is_sample_a_candidate(part)
