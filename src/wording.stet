@@ -1,4 +1,6 @@
 // The numbers and phrases that the chart and the text report share.
+part proofs/wording
+
 import ./fit { Length, Nearest, Span }
 import ./pattern { Fabric, Part }
 import ./proposal { NotKept }
@@ -133,30 +135,11 @@ pub fn notes(review: Review, at: Int) -> List<Text> {
     == (its_edge != review.part.fabric.edge)
 
   found = review.notes(at)
-  prove found.has(:sample_kept) == is_kept
-  prove found.has(:breaks_repeat(stitches)) == (is_broken and review.part.sample != at)
-  prove if is_changed_sample {
-    review.not_kept is some(reason) and found.has(:sample_not_kept(stitches, reason))
-  }
-
-  prove found.has(:left_roomy) == (could_be_nearer and not is_kept and offered.miss > 0)
-  prove found.has(:left_tight) == (could_be_nearer and not is_kept and offered.miss < 0)
-  prove every each in found { found.has(each) and each.applies(review, at) }
-  prove every each in found {
-    if each is :sample_not_kept(_, _) { is_changed_sample }
-  }
-
-  prove every each in found {
-    if each is :sample_not_kept(_, :breaks_repeat) { is_broken }
-  }
-
-  prove every each in found {
-    if each is :other_edge(_, _) { its_edge != review.part.fabric.edge }
-  }
-
+  proof notes_follow_findings(review, at, found)
   found.map(each => note(review.part.fabric, each))
 }
 
+// The claims, which those of `notes` rest on, say that no note's words can be taken for another's.
 pub fn note(fabric: Fabric, found: Note) -> Text {
   claim result.starts_with("No count fits") == (found is :no_count_fits(_))
   claim result.starts_with("Sample not kept") == (found is :sample_not_kept(_, _))
