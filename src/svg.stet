@@ -44,6 +44,11 @@ pub fn Canvas.text(edit self, class: Str, x: F64, y: F64, words: Str) {
 
 const style: Html = embed "style.svg"
 
+// A saved chart is recognized by how it begins, so after a change --out would refuse older ones.
+pub const opening = "<svg"
+
+expect Canvas().document("Any", 1.0, 1.0).starts_with(opening)
+
 pub fn Canvas.document(self, title: Str, width: F64, height: F64) -> Text {
   w = px(width)
   h = px(height)

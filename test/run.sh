@@ -61,11 +61,14 @@ ln -s new.svg dangling.svg
 expect_exit 0 "$PROGRAM" pattern.txt --out dangling.svg
 cmp new.svg chart.svg
 
-# A standard stream is added to, whatever its file already holds.
+# A standard stream is written as the shell opened it, whatever its file already holds.
 echo earlier > log
 "$PROGRAM" pattern.txt --out /dev/stdout >> log
 "$PROGRAM" pattern.txt --out /dev/stderr 2>> log
 echo earlier | cat - chart.svg chart.svg | cmp - log
+echo earlier > log
+"$PROGRAM" pattern.txt --out /dev/stdout 1<> log
+cmp chart.svg log
 
 expect_exit 2 "$PROGRAM" missing
 expect_text err 'no such file or folder'
