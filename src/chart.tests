@@ -1,6 +1,6 @@
 import ./expected { DrawnPart, cells_of }
 import ./reader
-import ./samples { small_file }
+import ./fixtures { small_file }
 
 fn chart_of(file: Str) -> Text { draw(reader.read_pattern(file)) }
 
@@ -376,8 +376,8 @@ test "the longest notes of a sample that isn't kept overlap nothing, and stay on
     (100_000, "100000 would put the sizes out of order"),
   )
   fabric = pattern.Fabric { gauge: 100, repeat: 1000, edge: 999, other_edges: [1000] }
-  sample = pattern.GarmentSize { ..samples.sized(1000, 1, 2, stitches), name: "L" }
-  sizes: pattern.Sizes = [samples.sized(1000, 50, 50, stitches), sample]
+  sample = pattern.GarmentSize { ..fixtures.sized(1000, 1, 2, stitches), name: "L" }
+  sizes: pattern.Sizes = [fixtures.sized(1000, 50, 50, stitches), sample]
   image = chart_of_part(pattern.Part { kind: :chest, fabric, sizes, sample: 1 })
 
   // A million stitches make the longest note. Their inches are too wide for the column of figures,
@@ -394,7 +394,7 @@ test "the longest notes of a sample that isn't kept overlap nothing, and stay on
 
 test "the longest heading without other edges stays on one line" {
   fabric = pattern.Fabric { gauge: 0.001, repeat: 1000, edge: 1000 }
-  part = pattern.Part { kind: :chest, fabric, sizes: [samples.sized(60, -49.999, -49.998)] }
+  part = pattern.Part { kind: :chest, fabric, sizes: [fixtures.sized(60, -49.999, -49.998)] }
   expect words(chart_of_part(part), "quiet").has(
     "0.001 sts per inch; multiple of 1000 + 1000, so steps of 1000000.00 in; -49.999 to -49.998 in of ease"
   )

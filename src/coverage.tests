@@ -1,4 +1,4 @@
-import ./samples { plain, sized }
+import ./fixtures { plain, sized }
 
 // Bodies of 30, 34 and 38 inches, each with 2 to 6 inches of ease.
 const chest = Part {

@@ -1,4 +1,4 @@
-import ./samples { cables, lace, sized }
+import ./fixtures { cables, lace, sized }
 
 test "both ends of a band fit, and a stitch beyond them doesn't" {
   size = sized(36, 2, 4)

@@ -1,5 +1,5 @@
 import ./pattern { Body }
-import ./samples { sized }
+import ./fixtures { sized }
 
 const tenths = Fabric { gauge: 10, repeat: 1, edge: 0 }
 

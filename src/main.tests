@@ -1,7 +1,7 @@
 // These tests run the real main on a simulated machine.
 import file_details
 import server/scenarios { CommandResult, read_file, read_file_bytes, run_command, write_file }
-import ./samples { small_file }
+import ./fixtures { small_file }
 
 const small_report: [u8] = embed "../test/expected/small.txt"
 

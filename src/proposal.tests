@@ -1,5 +1,5 @@
 import ./pattern { Sizes }
-import ./samples { cables, lace, plain, sized }
+import ./fixtures { cables, lace, plain, sized }
 
 fn proposed(fabric: Fabric, sizes: Sizes, sample: Int? = none) -> List<Int> {
   propose(Part { kind: :chest, fabric, sizes, sample }).counts

@@ -1,4 +1,4 @@
-import ./samples { small_file }
+import ./fixtures { small_file }
 
 test "reads each part of a pattern" {
   read = read_pattern(small_file)
@@ -84,7 +84,7 @@ fn mistake_in(text: Str) -> Text {
   "accepted"
 }
 
-// The message for the sample file after one change to it.
+// The message for the small pattern after one change to it.
 fn complaint(before: Str, after: Str) -> Text { mistake_in(small_file.replace(before, after)) }
 
 test complaint {

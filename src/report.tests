@@ -1,5 +1,5 @@
 import ./expected { Cells, DrawnPart, cells_of, given_text }
-import ./samples
+import ./fixtures
 
 fn row_words(cells: Cells) -> Text {
   jump: Text = if cells.jump is some(jump) {
@@ -45,7 +45,7 @@ test "the table says what the review found, on each size's own row" (drawn: Draw
 }
 
 test "a title or a name can't send commands to the terminal" {
-  size = pattern.GarmentSize { ..samples.sized(30, 2, 4), name: "M\u{1B}[2J" }
-  part = pattern.Part { kind: :neck, fabric: samples.plain, sizes: [size] }
+  size = pattern.GarmentSize { ..fixtures.sized(30, 2, 4), name: "M\u{1B}[2J" }
+  part = pattern.Part { kind: :neck, fabric: fixtures.plain, sizes: [size] }
   expect not write(Pattern { title: "Knit\u{1B}[2J", parts: [part] }).contains("\u{1B}")
 }

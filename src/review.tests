@@ -1,4 +1,4 @@
-import ./samples { cables, sized }
+import ./fixtures { cables, sized }
 
 test "both the written and the proposed counts are graded" {
   sizes = [sized(32, 2, 6, 178), sized(36, 2, 6, 186), sized(40, 2, 6, 220)]
