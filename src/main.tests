@@ -3,7 +3,7 @@ import file_details
 import server/scenarios { CommandResult, read_file, read_file_bytes, run_command, write_file }
 import ./fixtures { small_file }
 
-const small_report: [u8] = embed "../test/expected/small.txt"
+const small_report: Str = embed "../test/expected/small.txt"
 
 fn with_tool(scene: fn()) {
   scenarios.run(main, autostart: false, files: [("small.txt", small_file)], scene)
@@ -11,12 +11,6 @@ fn with_tool(scene: fn()) {
 
 fn refusal(exit_code: u8, message: Str) -> CommandResult {
   CommandResult { exit_code, stderr: "sweater-chart: {message}\n" }
-}
-
-test "--text prints the report" with scenarios {
-  with_tool(() => {
-    expect run_command("small.txt --text") == CommandResult { stdout: small_report.utf8_lossy() }
-  })
 }
 
 test "the chart is printed" with scenarios {
@@ -77,7 +71,7 @@ fn expect_only_outputs_replaced(contents: Str) {
     if contents.is_empty()
         or contents.starts_with("<svg")
         or contents.lines().get(1) == table_legend {
-      expect (result, read_file("old")) == (CommandResult {}, small_report.utf8_lossy())
+      expect (result, read_file("old")) == (CommandResult {}, small_report)
 
       // Rule 6 of NOTES.md: what was lost wasn't a pattern.
       expect reader.read_pattern(contents) fails reader.Mistake { .. }
@@ -161,18 +155,36 @@ test "a file that can't be read or written is reported" with scenarios {
   })
 }
 
-// Each pattern has its report under the same name.
+// Each pattern has a file of the same name with what --text prints: its report, or its mistake.
 const patterns = embed "../test/patterns/"
-const reports = embed "../test/expected/"
+const answers = embed "../test/expected/"
 
-test "each pattern gives the owner's report" with scenarios {
+expect patterns.map(file => file.0) == answers.map(file => file.0)
+
+test "each pattern gives the owner's report, or is refused for its mistake" with scenarios {
   with_tool(() => {
-    for (name, contents) in patterns {
-      (_, wanted) = reports.first_where(pair => pair.0 == name) else panic("it has a report")
-      write_file("p.txt", contents)
-      expect run_command("p.txt --text") == CommandResult { stdout: wanted.utf8_lossy() }
+    at = each(0..patterns.size)
+    (name, contents) = patterns[at]
+    answer = answers[at].1.utf8_lossy()
+    wanted = if answer.starts_with("sweater-chart: ") {
+      CommandResult { exit_code: 1, stderr: answer }
+    } else {
+      CommandResult { stdout: answer }
     }
+
+    write_file("p.txt", contents)
+    expect (name, run_command("p.txt --text")) == (name, wanted)
   })
+}
+
+const pasted: Str = embed "../test/patterns/pasted.txt"
+const pasted_typo: Str = embed "../test/patterns/pasted-typo.txt"
+
+test "no editor has tidied away the line endings of the pasted patterns" {
+  expect pasted.contains(
+    each("\r\n", "note\redge", "\u{B}", "\u{C}", "\u{85}", "\u{2028}", "\u{2029}")
+  )
+  expect pasted_typo.contains(each("\r\n", "\r#", "\u{2029}"))
 }
 
 const order_and_ties: Str = embed "../test/patterns/order-and-ties.txt"
@@ -192,7 +204,7 @@ test "a missing part, a band that's upside down and a wrong file are refused" wi
   })
 }
 
-const one_size: [u8] = embed "../test/patterns/one-size.txt"
+const one_size: Str = embed "../test/patterns/one-size.txt"
 
 test "a mistake in the other edges is reported on their line" with scenarios {
   with_tool(() => {
@@ -201,13 +213,13 @@ test "a mistake in the other edges is reported on their line" with scenarios {
       ("5 9", "9 is the usual edge"),
       ("5 -1", "-1 is outside the range 0 to 1000"),
     ] {
-      write_file("p.txt", one_size.utf8_lossy().replace("edges: 18 1", "edges: {edges}"))
+      write_file("p.txt", one_size.replace("edges: 18 1", "edges: {edges}"))
       expect run_command("p.txt --text") == refusal(1, "p.txt:6: other edges: {problem}")
     }
   })
 }
 
-const raglan: [u8] = embed "../test/patterns/sample-raglan.txt"
+const raglan: Str = embed "../test/patterns/sample-raglan.txt"
 
 test "a mistake in the sample is reported on its line" with scenarios {
   with_tool(() => {
@@ -215,7 +227,7 @@ test "a mistake in the sample is reported on its line" with scenarios {
       ("m", `"m" isn't one of the sizes`),
       ("M L", "expected one size, but found 2"),
     ] {
-      write_file("p.txt", raglan.utf8_lossy().replace("sample: M", "sample: {name}"))
+      write_file("p.txt", raglan.replace("sample: M", "sample: {name}"))
       expect run_command("p.txt --text") == refusal(1, "p.txt:4: sample: {problem}")
     }
   })
@@ -224,8 +236,8 @@ test "a mistake in the sample is reported on its line" with scenarios {
 test "a sample that can't be kept in one part is still kept in the others" with scenarios {
   with_tool(() => {
     // L's chest is loose though other counts fit, and its arm breaks the repeat.
-    write_file("p.txt", raglan.utf8_lossy().replace("sample: M", "sample: L"))
-    write_file("no-sample.txt", raglan.utf8_lossy().replace("sample: M", ""))
+    write_file("p.txt", raglan.replace("sample: M", "sample: L"))
+    write_file("no-sample.txt", raglan.replace("sample: M", ""))
     var wanted = run_command("no-sample.txt --text").stdout
     for (without, with_sample) in [
       (
@@ -240,136 +252,5 @@ test "a sample that can't be kept in one part is still kept in the others" with 
     }
 
     expect run_command("p.txt --text") == CommandResult { stdout: wanted }
-  })
-}
-
-const largest_first = """
-  gauge: 5
-  sizes: L M S
-  [chest]
-  repeat: 4
-  least ease: 2
-  most ease: 4
-  body: 40 36 32
-  stitches: 216 196 176
-  [arm]
-  repeat: 4
-  least ease: 1
-  most ease: 3
-  body: 13.5 12 11
-  stitches: 76 68 64
-  [neck]
-  repeat: 4
-  least ease: 2
-  most ease: 4
-  body: 16 15 14
-  stitches: 92 88 84
-  """
-
-test "sizes that are listed largest first are refused" with scenarios {
-  with_tool(() => {
-    write_file("p.txt", largest_first)
-    expect run_command("p.txt --text") == refusal(
-      1,
-      "p.txt:7: body: the chest for M is below the one before it, but sizes go smallest first",
-    )
-  })
-}
-
-const pasted = """
-  title: Pasted
-  gauge: 5\u{85}sizes: Petite Tall\u{C}[chest]
-  repeat: 4
-  # note\redge: 2
-  least ease: 2, 3
-  most ease: 4, 6
-  body: 32 32
-  stitches: 174,182
-  [arm]
-  repeat: 4
-  # note\u{B}edge: 2\r
-  least ease: 1
-  most ease: 3
-  body: 11.5 11
-  stitches: 66 66
-  [neck]
-  repeat: 4
-  # note\u{2028}edge: 2\u{2029}least ease: 2
-  most ease: 4
-  body: 14 15
-  stitches: 86 90
-  """
-
-const pasted_report: [u8] = embed "../test/expected/pasted.txt"
-
-test "a comment in pasted text doesn't swallow the next line" with scenarios {
-  with_tool(() => {
-    write_file("p.txt", pasted)
-    expect run_command("p.txt --text") == CommandResult { stdout: pasted_report.utf8_lossy() }
-  })
-}
-
-const pasted_typo = """
-  gauge: 5\r
-  sizes: XS S M L XL\r# pasted\u{2029}[chest]
-  repeat: 4
-  least ease: 2
-  most ease: 4
-  body: 28 32 63 40 44
-  stitches: 156 176 196 216 236
-  [arm]
-  repeat: 4
-  least ease: 1
-  most ease: 3
-  body: 10 11 12 13 14
-  stitches: 60 64 68 76 80
-  [neck]
-  repeat: 4
-  least ease: 2
-  most ease: 4
-  body: 13 14 15 16 17
-  stitches: 80 84 88 92 100
-  """
-
-test "a mistake in pasted text is reported on its line" with scenarios {
-  with_tool(() => {
-    write_file("p.txt", pasted_typo)
-    expect run_command("p.txt --text") == refusal(
-      1,
-      "p.txt:8: body: the chest for L is below the one before it, but sizes go smallest first",
-    )
-  })
-}
-
-const decimal_commas = """
-  gauge: 5
-  sizes: S M
-  [chest]
-  repeat: 4
-  least ease: 1,5
-  most ease: 2,5
-  body: 32 36
-  stitches: 168 188
-  [arm]
-  repeat: 4
-  least ease: 1
-  most ease: 3
-  body: 11 12
-  stitches: 64 68
-  [neck]
-  repeat: 4
-  least ease: 2
-  most ease: 4
-  body: 14 15
-  stitches: 84 88
-  """
-
-test "a decimal comma isn't taken for an ease for each of two sizes" with scenarios {
-  with_tool(() => {
-    write_file("p.txt", decimal_commas)
-    expect run_command("p.txt --text") == refusal(
-      1,
-      "p.txt:5: least ease: a comma between digits is unclear, so use a decimal point, or a space after the comma",
-    )
   })
 }

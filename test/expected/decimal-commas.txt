@@ -1,0 +1,1 @@
+sweater-chart: p.txt:5: least ease: a comma between digits is unclear, so use a decimal point, or a space after the comma
