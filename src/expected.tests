@@ -4,8 +4,9 @@ import ./fit { Length }
 import ./pattern { Fabric, GarmentSize, Inches, Part, PerInch }
 import ./review { Graded, Grading, Review }
 
-pub data DrawnSize { body: u16, least_ease: u16, band_width: u16, stitches: u8 }
-pub type DrawnSizes = List<DrawnSize> where 1 <= it.size <= 6
+// A generated size, whose measurements are offsets in thousandths of an inch.
+pub data SizeInThousandths { body: u16, least_ease: u16, band_width: u16, stitches: u8 }
+pub type DrawnSizes = List<SizeInThousandths> where 1 <= it.size <= 6
 
 pub data DrawnPart {
   gauge: u16,

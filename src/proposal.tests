@@ -1,5 +1,9 @@
-import ./pattern { Sizes }
 import ./fixtures { cables, lace, plain, sized }
+import ./model { ModelSize, model_candidates, model_counts, model_faults, model_proposal }
+import ./model { model_runs, without_edge }
+import ./model_inputs { DrawnFabric, FewSizes, ManySizes, Small, SmallRepeat, every_three_sizes }
+import ./model_inputs { model_sizes, never_falling_sizes, written_as }
+import ./pattern { Sizes }
 
 fn proposed(fabric: Fabric, sizes: Sizes, sample: Int? = none) -> List<Int> {
   propose(Part { kind: :chest, fabric, sizes, sample }).counts
@@ -122,151 +126,12 @@ test "allowing the sample's edge doesn't leave it farther from its band" {
   expect proposed(wider, [sample, sized(24, 1, 4, 110)], sample: 0) == [110, 110]
 }
 
-// The model works in whole stitches, at four to the inch, and tries every run of counts.
-type Small = Int where 0 <= it <= 7
-type SmallRepeat = Int where 2 <= it <= 5
-data Drawn { body: Small, least_ease: Small, band_width: Small, stitches: Small }
-type FewSizes = List<Drawn> where 1 <= it.size <= 4
-data ModelSize { body: Int, low: Int, high: Int, stitches: Int }
+// The rest of the tests use the slow model, whose stitches are quarters of an inch.
 
-fn model_cost(sizes: [ModelSize], counts: [Int]) -> (Int, Int, Int, Int, Int) {
-  var outside = 0, uneven = 0, between = 0, changed = 0, off_center = 0
-  for at, size in sizes {
-    count = counts[at]
-    outside += max(size.low - count, 0) + max(count - size.high, 0)
-    off_center += (2 * count - size.low - size.high).abs()
-    if count != size.stitches { changed += 1 }
-    if at == 0 { continue }
+fn quarters(count: Int) -> pattern.Inches { pattern.Inches.units(250 * count) }
 
-    before = sizes[at - 1]
-    intended = F64(size.low + size.high - before.low - before.high) / 2.0
-    error = (F64(count - counts[at - 1]) - intended).abs()
-    if error * 3.0 > intended.abs() and error > 2.0 { uneven += 1 }
-    largest_before = counts[at - 1] - (before.low - before.body)
-    between += max(count - (size.high - size.body) - largest_before, 0)
-  }
-
-  (outside, uneven, between, changed, off_center)
-}
-
-// The distance outside the bands, the uneven jumps, and the width of the uncovered bodies. It tries
-// the body in the middle of each stitch, against every size.
-fn model_faults(sizes: [ModelSize], counts: [Int]) -> (Int, Int, Int) {
-  bodies = sizes.map(size => size.body).sorted()
-  var uncovered = 0
-  for body in bodies[0]..bodies[bodies.size - 1] {
-    var is_served = false
-    for at, size in sizes {
-      if size.low - size.body < counts[at] - body <= size.high - size.body { is_served = true }
-    }
-
-    if not is_served { uncovered += 1 }
-  }
-
-  cost = model_cost(sizes, counts)
-  (cost.0, cost.1, uncovered)
-}
-
-// The counts that fit a size, or if none does, the nearest on either side.
-fn model_candidates(size: ModelSize, counts: [Int]) -> List<Int> {
-  fitting = counts.filter(count => size.low <= count <= size.high)
-  if not fitting.is_empty() { return fitting }
-  below = counts.filter(count => count < size.low)
-  above = counts.filter(count => count > size.high)
-  below.last_items(1) + above[..1]
-}
-
-// Rule 3 of NOTES.md, for one size's count.
-fn model_allows(sizes: [ModelSize], counts: [Int], at: Int, count: Int) -> Bool {
-  candidates = model_candidates(sizes[at], counts)
-  needed = sizes[..at].map(smaller => model_candidates(smaller, counts)[0]).max() else 0
-  if candidates.all(candidate => candidate < needed) {
-    count == needed
-  } else {
-    candidates.has(count)
-  }
-}
-
-// The counts that have one of these edges, smallest first, to beyond the highest band.
-fn model_counts(sizes: [ModelSize], repeat: Int, edges: [pattern.Edge]) -> List<Int> {
-  highest = sizes.map(size => size.high).max() else panic("there's a size")
-  edges
-    .flat_map(
-      edge => List.filled_by(highest / repeat + 1, repeats => (repeats + 1) * repeat + edge)
-    )
-    .sorted()
-}
-
-// Every run of counts that keeps rules 1 to 3.
-fn model_runs(sizes: [ModelSize], fabric: Fabric) -> List<List<Int>> {
-  counts = model_counts(sizes, fabric.repeat, fabric.other_edges + [fabric.edge])
-  var runs: List<List<Int>> = [[]]
-  for at in 0..sizes.size {
-    allowed = counts.filter(count => model_allows(sizes, counts, at, count))
-    var longer = List<List<Int>>()
-    for run in runs {
-      for count in allowed {
-        if run.all(earlier => earlier <= count) { longer.push(run + [count]) }
-      }
-    }
-
-    runs = longer
-  }
-
-  runs
-}
-
-// A tie goes to the roomier count, starting from the largest size.
-fn model_best(sizes: [ModelSize], fabric: Fabric, runs: [List<Int>]) -> List<Int> {
-  interrupted = model_counts(sizes, fabric.repeat, fabric.other_edges)
-  best = runs.min_by(run => {
-    (outside, uneven, between, changed, off_center) = model_cost(sizes, run)
-    var new_edges = 0
-    for at, count in run {
-      if count != sizes[at].stitches and interrupted.has(count) { new_edges += 1 }
-    }
-
-    (
-      (outside, uneven, new_edges, between, changed, off_center),
-      run.reversed().map(count => -count),
-    )
-  }) else panic("some run keeps the rules")
-
-  written = sizes.map(size => size.stitches)
-  is_improved = not runs.has(written) or model_faults(sizes, best) < model_faults(sizes, written)
-  if is_improved { best } else { written }
-}
-
-fn model_proposal(sizes: [ModelSize], fabric: Fabric, sample: Int? = none) -> List<Int> {
-  runs = model_runs(sizes, fabric)
-  with_sample = runs.filter(run => sample is some(at) and run[at] == sizes[at].stitches)
-  if not with_sample.is_empty() {
-    best = model_best(sizes, fabric, with_sample)
-    if model_edge_fits_no_worse(sizes, fabric, sample, best) { return best }
-  }
-
-  model_best(sizes, fabric, runs)
-}
-
-// Only the sample's own edge is taken away, since trying every edge at every depth is too slow.
-fn model_edge_fits_no_worse(sizes: [ModelSize], fabric: Fabric, sample: Int?, run: [Int]) -> Bool {
-  if not (sizes.map(size => size.low).is_sorted() and sizes.map(size => size.high).is_sorted()) {
-    return true
-  }
-
-  edge = fabric.other_edges.first_where(
-    other => sample is some(at) and (run[at] - other) % fabric.repeat == 0
-  ) else return true
-  before = model_proposal(sizes, without_edge(fabric, edge), sample)
-  for at, size in sizes {
-    if model_cost([size], [run[at]]).0 > model_cost([size], [before[at]]).0 { return false }
-  }
-
-  true
-}
-
-fn real_proposal(model: [ModelSize], fabric: Fabric, sample: Int? = none) -> List<Int> {
-  sizes = model.map(
+fn real_proposal(sizes: [ModelSize], fabric: Fabric, sample: Int? = none) -> List<Int> {
+  in_inches = sizes.map(
     size => sized(
       quarters(size.body),
       quarters(size.low - size.body),
@@ -274,18 +139,12 @@ fn real_proposal(model: [ModelSize], fabric: Fabric, sample: Int? = none) -> Lis
       size.stitches,
     )
   )
-  proposed(fabric, sizes, sample)
+  proposed(fabric, in_inches, sample)
 }
 
-fn model_sizes(drawn: [Drawn], is_rising: Bool) -> List<ModelSize> {
-  var model = List<ModelSize>()
-  for at, each in drawn {
-    body = 8 + each.body + if is_rising { 4 * at } else { 0 }
-    low = body + each.least_ease - 3
-    model.push(ModelSize { body, low, high: low + each.band_width, stitches: body + each.stitches })
-  }
-
-  model
+fn expect_same_as_model(sizes: [ModelSize], fabric: Fabric, sample: Int? = none) {
+  expect (sizes, real_proposal(sizes, fabric, sample))
+    == (sizes, model_proposal(sizes, fabric, sample))
 }
 
 test "the proposal is the best run of counts that keeps the rules" (
@@ -294,9 +153,7 @@ test "the proposal is the best run of counts that keeps the rules" (
   edge: Small,
   is_rising: Bool,
 ) {
-  fabric = Fabric { gauge: 4, repeat, edge }
-  model = model_sizes(drawn, is_rising)
-  expect real_proposal(model, fabric) == model_proposal(model, fabric)
+  expect_same_as_model(model_sizes(drawn, is_rising), Fabric { gauge: 4, repeat, edge })
 }
 
 test "counts that keep the rules are only changed for the better" (
@@ -306,15 +163,15 @@ test "counts that keep the rules are only changed for the better" (
   is_rising: Bool,
 ) {
   fabric = Fabric { gauge: 4, repeat, edge }
-  sizes = model_sizes(drawn, is_rising)
-  for written in model_runs(sizes, fabric) {
-    model = List.filled_by(sizes.size, at => ModelSize { ..sizes[at], stitches: written[at] })
-    offered = real_proposal(model, fabric)
+  drawn_sizes = model_sizes(drawn, is_rising)
+  for written in model_runs(drawn_sizes, fabric) {
+    sizes = written_as(drawn_sizes, written)
+    offered = real_proposal(sizes, fabric)
     if offered != written {
-      expect model_faults(model, offered) < model_faults(model, written)
+      expect model_faults(sizes, offered) < model_faults(sizes, written)
     }
 
-    expect offered == model_proposal(model, fabric)
+    expect offered == model_proposal(sizes, fabric)
   }
 }
 
@@ -324,35 +181,9 @@ test "the proposal is the best run for every three bands across three repeats" {
     Fabric { gauge: 4, repeat: 4, edge: 1 },
     Fabric { gauge: 4, repeat: 5, edge: 1, other_edges: [0] },
   )
-  var choices = List<ModelSize>()
-  for low in 4..=13 {
-    for width in [0, 4] {
-      choices.push(ModelSize { body: 8, low, high: low + width, stitches: 9 })
-    }
-  }
-
-  for small in choices {
-    for medium in choices {
-      for large in choices {
-        model = [small, medium, large]
-        expect (model, real_proposal(model, fabric)) == (model, model_proposal(model, fabric))
-      }
-    }
-  }
-}
-
-// Each of `others` that's true allows one of the edges from `narrowest` up, within one repeat.
-data DrawnFabric { repeat: Small, narrowest: Small, usual: Small, others: [Bool; 9] }
-
-fn DrawnFabric.fabric(self) -> Fabric {
-  repeat = 2 + @repeat
-  edge = @narrowest + @usual % repeat
-  var other_edges = List<pattern.Edge>()
-  for at in 0..repeat {
-    if @others[at] and @narrowest + at != edge { other_edges.push(@narrowest + at) }
-  }
-
-  Fabric { gauge: 4, repeat, edge, other_edges }
+  var bands = List<(Int, Int)>()
+  for low in 4..=13 { bands += [(low, low), (low, low + 4)] }
+  for sizes in every_three_sizes(bands, 9) { expect_same_as_model(sizes, fabric) }
 }
 
 test "with other edges, the proposal is the best run, whether or not the counts keep the rules" (
@@ -363,12 +194,10 @@ test "with other edges, the proposal is the best run, whether or not the counts 
 ) {
   fabric = drawn_fabric.fabric()
   sizes = model_sizes(drawn, is_rising)
-  expect real_proposal(sizes, fabric) == model_proposal(sizes, fabric)
+  expect_same_as_model(sizes, fabric)
 
   runs = model_runs(sizes, fabric)
-  written = runs[Int(pick) % runs.size]
-  model = List.filled_by(sizes.size, at => ModelSize { ..sizes[at], stitches: written[at] })
-  expect real_proposal(model, fabric) == model_proposal(model, fabric)
+  expect_same_as_model(written_as(sizes, runs[Int(pick) % runs.size]), fabric)
 }
 
 test "with a sample, the proposal is the best run that has its count, if there's one" (
@@ -380,14 +209,11 @@ test "with a sample, the proposal is the best run that has its count, if there's
   fabric = drawn_fabric.fabric()
   sizes = model_sizes(drawn, is_rising)
   runs = model_runs(sizes, fabric)
-  written = runs[Int(pick) % runs.size]
-  all_good = List.filled_by(sizes.size, at => ModelSize { ..sizes[at], stitches: written[at] })
+  all_good = written_as(sizes, runs[Int(pick) % runs.size])
   for sample in 0..sizes.size {
     var sample_good = copy sizes
     sample_good[sample] = all_good[sample]
-    for model in [sizes, sample_good, all_good] {
-      expect real_proposal(model, fabric, sample) == model_proposal(model, fabric, sample)
-    }
+    for written in [sizes, sample_good, all_good] { expect_same_as_model(written, fabric, sample) }
   }
 }
 
@@ -396,64 +222,31 @@ test "the proposal is the best run for every sample among three narrow bands" {
   fabric = Fabric { gauge: 4, repeat: 7, edge: 1, other_edges: [4] }
   sample = each(0..3)
   stitches = each(8, 9, 11, 15, 18)
-  var choices = List<ModelSize>()
-  for (low, high) in [(9, 9), (10, 10), (8, 11), (12, 12), (12, 14), (14, 14), (11, 18), (16, 16)] {
-    choices.push(ModelSize { body: 8, low, high, stitches })
-  }
-
-  for small in choices {
-    for medium in choices {
-      for large in choices {
-        model = [small, medium, large]
-        expect (model, real_proposal(model, fabric, sample))
-          == (model, model_proposal(model, fabric, sample))
-      }
-    }
-  }
+  bands = [(9, 9), (10, 10), (8, 11), (12, 12), (12, 14), (14, 14), (11, 18), (16, 16)]
+  for sizes in every_three_sizes(bands, stitches) { expect_same_as_model(sizes, fabric, sample) }
 }
 
-type ManySizes = List<Drawn> where 1 <= it.size <= 12
+fn expect_no_edge_fits_worse(sizes: [ModelSize], fabric: Fabric, sample: Int?) {
+  after = real_proposal(sizes, fabric, sample)
+  for edge in fabric.other_edges {
+    before = real_proposal(sizes, without_edge(fabric, edge), sample)
+    for at, size in sizes { expect size.distance(after[at]) <= size.distance(before[at]) }
+  }
+}
 
 test "if the bands never go down, one more edge leaves no size farther from its band" (
   drawn: ManySizes,
   drawn_fabric: DrawnFabric,
 ) {
-  var model = List<ModelSize>(), low = 4, high = 4
-  for each in drawn {
-    low += each.body
-    high = max(high, low + each.band_width / 2)
-    model.push(ModelSize {
-      body: low + 3 - each.least_ease % 4,
-      low,
-      high,
-      stitches: low + each.stitches,
-    })
-  }
-
+  var sizes = never_falling_sizes(drawn)
   fabric = drawn_fabric.fabric()
-  expect_no_edge_fits_worse(model, fabric, none)
+  expect_no_edge_fits_worse(sizes, fabric, none)
 
-  counts = model_counts(model, fabric.repeat, fabric.edges())
-  for sample in 0..model.size {
-    for stitches in model_candidates(model[sample], counts) + [model[sample].stitches] {
-      model[sample].stitches = stitches
-      expect_no_edge_fits_worse(model, fabric, sample)
+  counts = model_counts(sizes, fabric.repeat, fabric.edges())
+  for sample in 0..sizes.size {
+    for stitches in model_candidates(sizes[sample], counts) + [sizes[sample].stitches] {
+      sizes[sample].stitches = stitches
+      expect_no_edge_fits_worse(sizes, fabric, sample)
     }
   }
 }
-
-fn expect_no_edge_fits_worse(model: [ModelSize], fabric: Fabric, sample: Int?) {
-  after = real_proposal(model, fabric, sample)
-  for edge in fabric.other_edges {
-    before = real_proposal(model, without_edge(fabric, edge), sample)
-    for at, size in model {
-      expect model_cost([size], [after[at]]).0 <= model_cost([size], [before[at]]).0
-    }
-  }
-}
-
-fn without_edge(fabric: Fabric, edge: pattern.Edge) -> Fabric {
-  Fabric { ..fabric, other_edges: fabric.other_edges.filter(other => other != edge) }
-}
-
-fn quarters(count: Int) -> pattern.Inches { pattern.Inches.units(250 * count) }
