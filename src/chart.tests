@@ -1,48 +1,54 @@
 import ./expected { DrawnPart, cells_of }
-import ./reader
 import ./fixtures { small_file }
+import ./reader
+import ./svg_reading { Mark, Ruler, baseline, content, elements, marks_on, number, panel_of }
+import ./svg_reading { text_boxes, ticks_on, words, words_at }
 
 fn chart_of(file: Str) -> Text { draw(reader.read_pattern(file)) }
 
-// The lines that draw elements with exactly this class.
-fn elements(image: Str, tag: Str, class: Str) -> List<Text> {
-  image.lines().filter(line => line.starts_with("<{tag} class=\"{class}\"")).map(line => "{line}")
+fn chart_of_part(part: pattern.Part) -> Text { draw(Pattern { title: "Any", parts: [part] }) }
+
+// The inches at which the chest's marks of this class stand, such as "35.6", or "34.0–38.0" for a
+// bar.
+fn chest_marks(image: Str, class: Str) -> List<Text> {
+  marks_on(panel_of(image, "Chest"))
+    .filter(mark => mark.class == class)
+    .map(mark => expected.range_text(mark.from.to_fixed(1), mark.to.to_fixed(1)))
 }
 
-// An attribute's first number.
-fn number(element: Str, attribute: Str) -> F64 {
-  rest = element.cut_text(" {attribute}=\"").1 else panic("the element has that attribute")
-  rest.cut('"').0.trim_prefix("M").cut(' ').0.to_float() else panic("it's a number")
-}
+fn point(class: Str, y: F64, inches: F64) -> Mark { Mark { class, y, from: inches, to: inches } }
 
-// Measures a place on the first panel against its ticks at 34 and 44 inches, as a reader would.
-fn chest_inches(image: Str, x: F64) -> Text {
-  labels = elements(image, "text", "small quiet middle")
-  places = ["34", "44"].map(
-    label => number(
-      labels.first_where(line => line.contains(">{label}<")) else panic("it's a tick"),
-      "x",
+fn expect_legible(image: Str) {
+  boxes = text_boxes(image)
+  (width, height) = (number(image, "width"), number(image, "height"))
+  for at, box in boxes {
+    expect 0.0 < box.left and box.right < width and 0.0 < box.top and box.bottom < height
+    overlapped = boxes[..at].filter(
+      other => other.left < box.right
+        and box.left < other.right
+        and other.top < box.bottom
+        and box.top < other.bottom
     )
-  )
-  (34.0 + 10.0 * (x - places[0]) / (places[1] - places[0])).to_fixed(1)
-}
-
-fn chest_places(image: Str, tag: Str, class: Str, attribute: Str) -> List<Text> {
-  elements(image, tag, class).map(element => chest_inches(image, number(element, attribute)))
+    expect (box, overlapped) == (box, [])
+  }
 }
 
 test "dots, bands and diamonds stand at their measurements" {
   image = chart_of(small_file)
-  expect chest_places(image, "circle", "body", "cx")[..3] == ["32.0", "36.0", "40.0"]
-  expect chest_places(image, "circle", "good", "cx")[..2] == ["35.6", "44.0"]
-  expect chest_places(image, "circle", "bad", "cx")[0] == "37.2"
-  expect chest_places(image, "rect", "band", "x")[..3] == ["34.0", "38.0", "42.0"]
+  expect chest_marks(image, "body") == ["32.0", "36.0", "40.0"]
+  expect chest_marks(image, "good") == ["35.6", "44.0"]
+  expect chest_marks(image, "bad") == ["37.2"]
+  expect chest_marks(image, "band") == ["34.0–38.0", "38.0–42.0", "42.0–46.0"]
+  expect chest_marks(image, "proposed") == ["35.6", "38.8", "42.0"]
+}
 
-  band = elements(image, "rect", "band")[0]
-  expect chest_inches(image, number(band, "x") + number(band, "width")) == "38.0"
-
-  diamonds = elements(image, "path", "proposed").map(path => chest_inches(image, number(path, "d")))
-  expect diamonds[..3] == ["35.6", "38.8", "42.0"]
+test "the ticks between the outermost stand at their measurements too" {
+  chest = panel_of(chart_of(small_file), "Chest")
+  ticks = ticks_on(chest)
+  expect [34.0, 44.0].all(inches => ticks.any(tick => tick.1 == inches))
+  for (x, inches) in ticks {
+    expect Ruler(chest).inches_at(x).to_fixed(1) == inches.to_fixed(1)
+  }
 }
 
 test "every size of every part has its pair of dots" {
@@ -56,10 +62,6 @@ test "names can't break the picture" {
   )
   expect image.contains(">&lt;b&gt;Knit &amp; \u{FFFD}purl</text>")
   expect image.contains(">&lt;/text&gt;</text>")
-}
-
-fn words(image: Str, class: Str) -> List<Text> {
-  elements(image, "text", class).map(element => content(element))
 }
 
 test "changed counts, misses and broken repeats stand out" {
@@ -81,7 +83,7 @@ test "uneven jumps stand out, with bars in proportion" {
 test "where no count fits, the chart says so and marks the nearest on either side" {
   // A band of 39.0 to 40.0 inches falls between 194 and 202 stitches.
   image = chart_of(small_file.replace("ease: 2\nmost ease: 6", "ease: 2 3 2\nmost ease: 6 4 6"))
-  expect chest_places(image, "line", "nearest", "x1")[..2] == ["38.8", "40.4"]
+  expect chest_marks(image, "nearest") == ["38.8", "40.4"]
   expect words(image, "small strong bad end") == ["194 sts", "60 sts"]
   expect words(image, "small strong bad") == [
     "202 sts",
@@ -99,9 +101,7 @@ test "where even one repeat is too loose, only that count is marked" {
 
 test "uncovered bodies are marked on the axis, and listed with the proposed counts" {
   image = chart_of(small_file)
-  gap = elements(image, "rect", "gap")[0]
-  expect chest_inches(image, number(gap, "x")) == "35.2"
-  expect chest_inches(image, number(gap, "x") + number(gap, "width")) == "38.0"
+  expect chest_marks(image, "gap") == ["35.2–38.0"]
   expect elements(image, "rect", "gap").size == 6
   expect words(image, "summary")[..2] == ["35.20–38.00", "none"]
   expect words(image, "summary strong changed")
@@ -128,28 +128,6 @@ test "values at the ends of their ranges stay inside the picture" {
       if line.contains(" {attribute}=") { expect 0.0 < number(line, attribute) < width }
     }
   }
-}
-
-fn chart_of_part(part: pattern.Part) -> Text { draw(Pattern { title: "Any", parts: [part] }) }
-
-fn content(element: Str) -> Text {
-  (element.trim_suffix("</text>").cut('>').1 else "").replace("&lt;", "<")
-}
-
-// Where the text of this size's row stands, which is 4.5 pixels below the row's middle.
-fn baseline(image: Str, name: Str) -> F64 {
-  number(
-    image.lines().first_where(line => line.contains(">{name}<")) else panic("it has a row"),
-    "y",
-  )
-}
-
-// The words on one line of the chart, from left to right. An uneven jump gets a "!".
-fn words_at(image: Str, y: F64) -> List<Text> {
-  image.lines()
-    .filter(line => line.starts_with("<text") and number(line, "y") == y)
-    .sorted_by(line => number(line, "x"))
-    .map(line => content(line) + if line.contains("warning") { "!" } else { "" })
 }
 
 test "the chart's words say what the review found, on each size's own row" (drawn: DrawnPart) {
@@ -189,40 +167,6 @@ test "the chart's words say what the review found, on each size's own row" (draw
   expect elements(image, "text", "summary strong changed")
       .map(list => words_at(image, number(list, "y")))
     == lists
-}
-
-// A mark's class, the y of its middle, and the inches at its left and right ends.
-data Mark { class: Text, y: F64, from: F64, to: F64 }
-
-// The marks on the axis of a chart of one part, measured against its outermost ticks, and how many
-// inches a pixel is.
-fn marks_on(image: Str) -> (List<Mark>, F64) {
-  ticks = elements(image, "text", "small quiet middle")
-    .map(tick => (number(tick, "x"), content(tick).to_float() else panic("it's a number")))
-  (first, last) = (ticks[0], ticks[ticks.size - 1])
-  pixel = (last.1 - first.1) / (last.0 - first.0)
-
-  var marks = List<Mark>()
-  for line in image.lines() {
-    class = line.cut_text(" class=\"").1.map(rest => rest.cut('"').0) else continue
-    (left, width, y) = match class {
-      "body" | "good" | "bad" => (number(line, "cx"), 0.0, number(line, "cy"))
-      "band" | "covered" | "gap" =>
-        (number(line, "x"), number(line, "width"), number(line, "y") + number(line, "height") / 2.0)
-      "nearest" => (number(line, "x1"), 0.0, number(line, "y1") + 11.0)
-      "proposed" => (
-        number(line, "d"),
-        0.0,
-        (line.words().get(3)?.cut('l').0.to_float() else panic("it's a path")) + 9.5,
-      )
-      else => continue
-    }
-
-    from = first.1 + (left - first.0) * pixel
-    marks.push(Mark { class, y, from, to: from + width * pixel })
-  }
-
-  (marks, pixel)
 }
 
 test "every mark stands at its measurement, on its own row" (drawn: DrawnPart) {
@@ -277,67 +221,11 @@ test "every mark stands at its measurement, on its own row" (drawn: DrawnPart) {
   }
 
   // A bar is at least a pixel and a half wide, and places are rounded to tenths of a pixel.
-  (marks, pixel) = marks_on(image)
+  marks = marks_on(image)
+  pixel = Ruler(image).pixel
   expect marks.map(mark => (mark.class, mark.y)) == wanted.map(mark => (mark.class, mark.y))
   for at, mark in marks {
     expect (mark.from - wanted[at].from).abs() < pixel and (mark.to - wanted[at].to).abs() < pixel
-  }
-}
-
-fn point(class: Str, y: F64, inches: F64) -> Mark { Mark { class, y, from: inches, to: inches } }
-
-// A letter's width in Helvetica, as a share of the font's size, rounded up to one of a few.
-table letter_width(letter: Char) -> F64 {
-  ' ' or ',' or '.' or ';' or ':' or 'i' or 'j' or 'l' or 'f' or 't' => 0.28
-  '(' or ')' or '-' or 'r' => 0.34
-  '+' or '<'               => 0.59
-  'm' or 'M' or 'W'        => 0.95
-  'w' or 'A'..='Z'         => 0.78
-  else                     => 0.56
-}
-
-// The room that a text takes.
-data TextBox { words: Text, left: F64, right: F64, top: F64, bottom: F64 }
-
-fn box_of(element: Str) -> TextBox {
-  classes = (element.split('"').get(1) else panic("it has a class")).words().list()
-  font_size = if classes.has("title") {
-    30.0
-  } else if classes.has("heading") {
-    21.0
-  } else if classes.has("small") {
-    11.5
-  } else {
-    13.0
-  }
-
-  words = content(element)
-  weight = if classes.has("strong") { 1.08 } else { 1.0 }
-  width = font_size * weight * words.char_list().sum(letter => letter_width(letter))
-  anchor = if classes.has("end") { 1.0 } else if classes.has("middle") { 0.5 } else { 0.0 }
-  left = number(element, "x") - anchor * width
-  y = number(element, "y")
-  TextBox {
-    words,
-    left,
-    right: left + width,
-    top: y - 0.95 * font_size,
-    bottom: y + 0.25 * font_size,
-  }
-}
-
-fn expect_legible(image: Str) {
-  boxes = image.lines().filter(line => line.starts_with("<text")).map(line => box_of(line))
-  (width, height) = (number(image, "width"), number(image, "height"))
-  for at, box in boxes {
-    expect 0.0 < box.left and box.right < width and 0.0 < box.top and box.bottom < height
-    overlapped = boxes[..at].filter(
-      other => other.left < box.right
-        and box.left < other.right
-        and other.top < box.bottom
-        and box.top < other.bottom
-    )
-    expect (box, overlapped) == (box, [])
   }
 }
 

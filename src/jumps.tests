@@ -1,5 +1,5 @@
-import ./pattern { Body }
 import ./fixtures { sized }
+import ./pattern { Body }
 
 const tenths = Fabric { gauge: 10, repeat: 1, edge: 0 }
 

@@ -1,5 +1,5 @@
-import ./pattern { Sizes }
 import ./fixtures { cables, lace, plain, sized }
+import ./pattern { Sizes }
 
 fn reviewed(fabric: Fabric, sizes: Sizes, sample: Int? = none) -> Review {
   Review(Part { kind: :arm, fabric, sizes, sample })
