@@ -24,7 +24,8 @@ const standard_streams: List<Text> = [
   "/dev/stdout", "/dev/fd/1", "/proc/self/fd/1", "/dev/stderr", "/dev/fd/2", "/proc/self/fd/2",
 ]
 
-// Only an existing ordinary file is replaced, so nothing else is read.
+// Only an existing ordinary file is replaced, so nothing else is read. This is public for the claim
+// in main.stet.
 pub fn is_safe_to_save(path: Path) -> Bool {
   standard_streams.has(path.display()) or io.stat(path)?.kind != :file or is_empty_or_output(path)
 }
