@@ -1,34 +1,16 @@
 # Sweater size grading chart
 
-Draws a knitting pattern's finished chest, arm and neck against body sizes and their target bands.
-The chart shows the sizes that miss, uneven jumps between sizes, and the bodies that no size covers,
-and it proposes corrected stitch counts for the whole range. Where no count fits a size, it says so
-and marks the nearest count on either side.
+This command is for a knitting designer who offers a sweater in many sizes. You give it your gauge,
+pattern repeats, stitch counts, body measurements and *ease*, which is the room that you want beyond the
+body. It draws each size's finished chest, arm and neck against the body that it's meant for. The chart
+shows the sizes that miss, uneven jumps between sizes, and the bodies that no size covers, and it
+proposes corrected stitch counts for the whole range.
 
-![The chart for the example pattern](examples/harbor.svg)
+![The chart for the twelve sizes of examples/harbor.txt](examples/harbor.svg)
 
-## Running it
+## Charting a pattern
 
-    stet build                                     # builds tmp/main
-    tmp/main examples/harbor.txt --out chart.svg   # without --out, it prints the SVG
-    tmp/main examples/harbor.txt --text            # the same findings, as a table
-
-It exits with 0 once it has written its output, however the sweater fits, with 1 for a mistake in the
-pattern, 2 for a wrong command line, an unreadable file or a file that `--out` won't replace, and 3 if
-the output couldn't be saved.
-
-`--out` never replaces a pattern. It replaces an existing ordinary file only if that's empty, begins
-with `<svg`, or has the table's "Measurements are in inches, and ! marks an uneven jump." as its second
-line. Any other is left untouched, even through a link, and so is one that can't be read. New files,
-pipes and devices are just written. That has limits:
-- Any picture that begins with `<svg` is replaced, and so is a table that you've added notes to.
-- A shell's `>` empties its file before the command starts, even if that's a pattern.
-- `/dev/stdout` and `/dev/stderr` are written wherever the shell has sent them. A link of your own to
-  one of them is judged by the file that it ends at.
-
-## The pattern file
-
-[examples/harbor.txt](examples/harbor.txt) has twelve sizes, and any number will do:
+Save this as `pullover.txt`, in the project's folder:
 
     title: Small Pullover
     gauge: 5
@@ -58,6 +40,52 @@ pipes and devices are just written. That has limits:
     body: 14 15 16
     stitches: 100 108 112
 
+Then build the command, and ask it for the chart, or for the same findings as a table:
+
+    stet build
+    tmp/main pullover.txt --out chart.svg
+    tmp/main pullover.txt --text
+
+You can open chart.svg in a browser. The table begins like this, and goes on to the arm and the neck:
+
+    Small Pullover
+    Measurements are in inches, and ! marks an uneven jump.
+
+    Chest: 5 sts per inch; multiple of 8 + 2, so steps of 1.60 in; 2 to 6 in of ease
+    Size   Body       Target  Written  Inches  Jump    Fit         Proposed  Inches  Jump   Fit
+    S     32.00  34.00–38.00      178   35.60          fits             178   35.60         fits
+    M     36.00  38.00–42.00      186   37.20  +1.60!  0.80 tight       194   38.80  +3.20  fits
+    L     40.00  42.00–46.00      220   44.00  +6.80!  fits             210   42.00  +3.20  fits  220 breaks the repeat.
+    Written: 2 of 3 fit, 2 uneven jumps, 1 gap (2.80 in)
+      Uncovered bodies: 35.20–38.00
+    Proposed: 3 of 3 fit, 0 uneven jumps, no gaps
+      Uncovered bodies: none
+      Counts: 178 (194, 210)
+
+A size's *target band* runs from body + least ease to body + most ease, and a count fits if its
+finished measurement, the count divided by the gauge, is in that band. Here M is 0.80 inches too tight,
+L's 220 stitches break the repeat, and no size suits a chest between 35.20 and 38 inches. The counts on
+the last line mend all three.
+
+## What you can rely on
+
+Every proposal keeps three rules:
+1. Every count is a whole number of repeats, at least one, plus an edge that you allowed.
+2. The counts, and so their measurements, never shrink as sizes go up.
+3. Each size gets one of its *candidates*: a count that fits, or if none does, the nearest on either
+   side. The one exception is a size whose candidates are all below a smaller size's. It's left roomy,
+   at the highest of the smaller sizes' least candidates.
+
+Where no count fits a size, the chart says so and marks the nearest on either side. If it finds nothing
+wrong with the chest, the arm or the neck, you keep all of your counts there. [NOTES.md](NOTES.md) says
+what makes a jump uneven, and how the proposal is chosen. The last section of this page says what's
+proved.
+
+## The pattern file
+
+A file has a few lines at the top, and then a section for each *part*: the chest, the arm and the neck.
+It may have any number of sizes, and [examples/harbor.txt](examples/harbor.txt) has twelve.
+
 | Line | What it gives | Range |
 |-|-|-|
 | `title` | The chart's title. It's optional | |
@@ -73,9 +101,7 @@ pipes and devices are just written. That has limits:
 
 Inches and gauges may have three decimal places. Commas and parentheses in a list count as spaces. A
 count goes all the way around, so for a matching front and back, double `stitches`, `repeat`, `edge`
-and any `other edges`. A size's finished measurement is its count divided by the gauge, and its target
-band runs from body + least ease to body + most ease. [NOTES.md](NOTES.md) says what makes a jump
-uneven, and how the proposal is chosen.
+and any `other edges`.
 
 Sizes go smallest first, so a chest `body` that's below the one before it is a mistake, and the message
 names the first such size. Equal chests are fine, and arms, necks and ease may go down. So a slip in
@@ -128,9 +154,10 @@ spelled exactly as it is there:
 In the chest, the arm and the neck, that size keeps the count that you wrote, and the other sizes are
 graded around it. Its row says "Kept as the sample.", and its fit and jumps are judged like any other's.
 
-Rules 1, 2, 3 and 8 of [NOTES.md](NOTES.md) come first, though. Where one of them rules out your count,
-that part is graded as if there were no sample, while the other parts still keep theirs. The row gives
-the first of these that applies:
+The three rules above come first, though, and so does rule 8 of [NOTES.md](NOTES.md), that allowing an
+edge mustn't make the fit worse. Where one of them rules out your count, that part is graded as if
+there were no sample, while the other parts still keep theirs. The row gives the first of these reasons
+that applies:
 - **"Sample not kept: 70 breaks the repeat."** Listing its edge under `other edges` may cure that.
 - **"Sample not kept: another count fits better than 201."** Your count misses a band that another
   fits, or isn't the nearest on its side of a band that none fits. Widening that size's ease may cure
@@ -143,92 +170,60 @@ the first of these that applies:
 The count that fits better isn't always the proposed one, since a size may be left roomy or tight to
 stay in order. The row then says that too.
 
-## What's proved, and what's tested
+## Saving, and exit codes
 
-It's proved that no pattern is read whose chest bodies go down. The other proofs start from the
-pattern as it was read, and none rules out a crash. Ranges are checked as the file is read, and
+The command prints the chart or the table, unless `--out` names a file to save it in.
+
+`--out` never replaces a pattern. It replaces an existing ordinary file only if that's empty, begins
+with `<svg`, or has the table's "Measurements are in inches, and ! marks an uneven jump." as its second
+line. Any other is left untouched, even through a link, and so is one that can't be read. New files,
+pipes and devices are just written. That has limits:
+- Any picture that begins with `<svg` is replaced, and so is a table that you've added notes to.
+- A shell's `>` empties its file before the command starts, even if that's a pattern.
+- `/dev/stdout` and `/dev/stderr` are written wherever the shell has sent them, even over a file that
+  it opened with `1<>`. A link of your own to one of them is judged by the file that it ends at.
+- Nothing stops another program from changing the file between the check and the save.
+
+The command exits with 0 once it has written its output, however the sweater fits. It exits with 1 for
+a mistake in the pattern, 2 for a wrong command line, an unreadable file or a file that `--out` won't
+replace, and 3 if the output couldn't be saved.
+
+## What's proved, and what's only tested
+
+These are proved for each part of any pattern, starting from the pattern as it was read:
+- **Every proposal keeps the three rules.** The repeats and the edge that are found for a size make up
+  its count, and the repeats never go down.
+- **The proposal fits as well as the rules allow.** No other counts that keep them, and the sample if
+  it's kept, have less total distance outside the bands. A size that some count fits is never too
+  tight, and is only loose if every such count is too tight for a smaller size.
+- **The findings are right.** Misses, broken repeats, uneven jumps, uncovered bodies and sizes that no
+  count fits are found exactly where they occur, and no count lies between the two nearest.
+- **A part with nothing wrong keeps its counts.** Counts that all keep the three rules are only changed
+  for less distance outside the bands, or else fewer uneven jumps, or else less width of uncovered
+  bodies. Adding up those jumps and that width, and putting the jumps first, are only tested. If even
+  one count breaks a rule, the proposal may have more uneven jumps or wider gaps than you wrote.
+- **If neither end of the band ever goes down,** each size gets a count as near its band as any, apart
+  from a kept sample and the sizes that it holds back. More edges then never leave a size farther away.
+- **The sample is kept whenever all the sizes can still keep the three rules,** unless it has another
+  edge, some count is nearer its band, and the bands never go down. If it isn't kept, the reason that's
+  found is the first that applies, and is true.
+- **The words chosen for a row match what was found.** That covers "fits", "tight", "loose" and which
+  notes it has, except the note on a count that's changed though it fits.
+
+It's also proved that the command changes files only by saving its output, after the system has said
+that the file isn't the pattern and the check of its contents has passed, and that no pattern is read
+whose chest bodies go down. No proof rules out a crash. Ranges are checked as the file is read, and
 overflow and indexes at run time.
 
-Every proposal is proved to keep three rules:
-1. Every count is a whole number of repeats, at least one, plus an allowed edge.
-2. The counts, and so their measurements, never shrink as sizes go up.
-3. Each size gets one of its *candidates*: a count that fits, or if none does, the nearest on either
-   side. The one exception is a size whose candidates are all below a smaller size's. It gets the
-   highest of the smaller sizes' least candidates.
-
-Below, the bands *never go down* if neither end of the target band does as the sizes go up.
-
-Proved of the sample, in each part:
-- It isn't kept if it has one of the other edges, some count is nearer its band, and the bands never
-  go down.
-- Otherwise it's kept exactly when all the sizes can still keep the three rules. If the bands never go
-  down, it only has to be one of its size's candidates.
-- If it isn't kept, the reason that's found is the first that applies, and is true. Where another
-  count is said to fit better, some count is nearer the band. Where the order is blamed, no counts that
-  keep the three rules have yours.
-
-Proved of how the proposal fits:
-- If any count fits a size, the proposed one isn't too tight. It fits too, unless every count that
-  does would be too tight for a smaller size.
-- No other counts that keep the three rules, and the sample if it's kept, have less total distance
-  outside the bands.
-- No size but a kept sample could have a count nearer its band without getting out of order with a
-  neighbor's.
-- If the bands never go down, every size gets a count as near its band as any there is. The only
-  exceptions are a kept sample that could itself be nearer, and the sizes that it keeps from a nearer
-  count.
-- If the bands never go down, allowing more edges never leaves a size farther from its band, with a
-  sample or without.
-
-Proved of when your counts are changed:
-- If a part has no broken repeat, miss, uneven jump or uncovered body, all of its counts are kept.
-- If all of a part's counts keep the three rules, they're only changed for the better: less distance
-  outside the bands, or else fewer uneven jumps, or else less width of uncovered bodies. Adding up
-  those jumps and that width, and putting the jumps first, are only tested. If even one count breaks a
-  rule, the proposal may have more uneven jumps or wider gaps than you wrote.
-
-Proved of the findings that the chart and the table are made from, as written and as proposed:
-- The written counts are the designer's, and the proposed ones are those above.
-- Each size's own count is judged against its own band. It's tight or loose exactly when it's below
-  or above it, and by just that distance.
-- A count is found to break the repeat exactly when it isn't one or more whole repeats plus an
-  allowed edge.
-- The repeats and the edge that are found for a size make up exactly its proposed count, with at least
-  one repeat and an allowed edge. The repeats never go down as the sizes go up.
-- Each jump is from the size before, and is uneven exactly when NOTES.md says it is.
-- A size is found to have no fitting count exactly when it has none. The counts then given are the
-  nearest on either side, or just the smallest count if even that is too loose.
-- A body between the smallest and the largest is found uncovered exactly when no size gives it the
-  desired ease. The gaps are in order, and none is empty or touches another.
-
-Proved of the words chosen for a row:
-- They have "fits", "tight", "loose", "No count fits" and "breaks the repeat" exactly when that was
-  found.
-- They have "Kept as the sample." exactly when the row is the sample's and its proposed count is the
-  written one.
-- They have "Sample not kept" exactly when the row is the sample's and its proposed count isn't the
-  written one, and then give that reason with the written count.
-- Any row but a kept sample's has "Left roomy" or "Left tight" exactly when some count is nearer the
-  band than the proposed one.
-- The last note gives the proposed count's edge exactly when that isn't the usual one.
-
-Proved of saving: the command changes files only by saving its output, and saves to a path only after
-the system has said that it isn't the pattern file, and the check of what's there has passed. That the
-check passes just the files listed above, that none of those is a pattern, and that the system sees
-through another spelling, a symbolic link or a hard link, are only tested. Nothing stops another
-program from changing the file between the check and the save.
-
-Only tested:
-- The rest of reading the file, including which size is the sample, and that generated patterns read
-  back as they were written.
-- That the chart and the table show those findings and words in the right places, with the numbers
-  listed, totaled and rounded properly. Both are compared with the findings on generated patterns.
-- The numbers in "No count fits", the words for each reason that a sample isn't kept, the note on a
-  count that's changed though it fits, and the order of a row's notes, apart from the edge's.
-- The choice among counts that are equally near the bands: by uneven jumps, changed counts that have
-  another edge, room between sizes, changes, distance from the middles, and then roominess. It's
-  compared with a search of every run of counts that keeps the rules, on patterns of up to four sizes,
-  with each size as the sample and with none.
-- That no text on the chart overlaps or leaves the page, with up to 999 other edges. The test uses
+The rest is only tested:
+- Tests read patterns back as they were written, including which size is the sample.
+- The chart and the table are compared with the findings on generated patterns, for where things stand
+  and how numbers are listed, totaled and rounded. That includes the numbers in "No count fits", the
+  words for each reason that a sample isn't kept, and the order of a row's notes.
+- The choice among counts that are equally near the bands is compared with a search of every run of
+  counts, for up to four sizes, with each size as the sample and with none.
+- Tests show which files `--out` replaces, that none is a pattern, and that the system sees through
+  another spelling, a symbolic link or a hard link.
+- A test finds no text that overlaps or leaves the chart, with up to 999 other edges. It uses
   Helvetica's widths, and measurements of ordinary length.
-- The exit codes, and that the largest inputs finish.
+- Tests check the exit codes, and that the largest inputs finish.
