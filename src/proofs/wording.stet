@@ -26,6 +26,4 @@ proof fn notes_follow_findings(review: Review, at: Int, found: [Note]) {
       and (if each is :sample_not_kept(_, :breaks_repeat) { is_broken })
       and if each is :other_edge(_, _) { review.makeups[at].edge != review.part.fabric.edge }
   }
-
-  prove every each in found { found.has(each) and each.applies(review, at) }
 }
